@@ -27,6 +27,7 @@ pub data Rules {
   two_skipped_ranks: Action? = none,
   repeated_name: Action? = none,
   withdrawal: Action? = none,
+  order: Order? = none,
 }
 
 fn Rules.action(self, fault: Fault) -> Action? {
@@ -79,7 +80,7 @@ fn Reading.finish(take self) -> Verdict {
   }
 }
 
-pub fn read_in_order(marks: [Mark], withdrawn_rows: [Int], rules: Rules, order: Order) -> Verdict {
+fn read_in_order(marks: [Mark], withdrawn_rows: [Int], rules: Rules, order: Order) -> Verdict {
   if marks.is_empty() { return Verdict { outcome: :blank } }
 
   var reading = Reading { unread: copy marks }, last_rank = 0
@@ -113,4 +114,34 @@ pub fn read_in_order(marks: [Mark], withdrawn_rows: [Int], rules: Rules, order: 
   }
 
   reading.finish()
+}
+
+const every_order: List<Order> = [
+  [:withdrawal, :repeated_name, :tie],
+  [:withdrawal, :tie, :repeated_name],
+  [:repeated_name, :withdrawal, :tie],
+  [:repeated_name, :tie, :withdrawal],
+  [:tie, :withdrawal, :repeated_name],
+  [:tie, :repeated_name, :withdrawal],
+]
+
+fn has_shared_rank(marks: [Mark]) -> Bool {
+  marks.any(mark => marks.count(other => other.rank == mark.rank) > 1)
+}
+
+// If the contest gives its rules no order, they settle a ballot only when every order agrees.
+pub fn apply_rules(marks: [Mark], withdrawn_rows: [Int], rules: Rules) -> Verdict {
+  if rules.order is some(order) { return read_in_order(marks, withdrawn_rows, rules, order) }
+
+  first = read_in_order(marks, withdrawn_rows, rules, every_order[0])
+  if not has_shared_rank(marks) { return first }  // A lone mark has at most one fault.
+
+  for order in every_order[1..] {
+    other = read_in_order(marks, withdrawn_rows, rules, order)
+    if other.outcome != first.outcome or other.ranked != first.ranked {
+      return verdict.hold(marks, :order_of_rules)
+    }
+  }
+
+  first
 }

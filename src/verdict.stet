@@ -10,6 +10,7 @@ pub type Reason =
   | two_skipped_ranks
   | repeated_name
   | withdrawal
+  | order_of_rules
   | no_preference_left
 
 pub data Discard { mark: Mark, reason: Reason }
