@@ -1,0 +1,36 @@
+const sample: Str = embed "../example/contest.json"
+
+fn refusal(before: Str, after: Str) -> Text {
+  _ = parse(sample.replace(before, after)) catch e { return e.message }
+  "accepted"
+}
+
+test "each layout has its own order, and may leave out a withdrawn candidate" {
+  contest = parse(sample)
+  expect contest.name(contest.layouts["B"].candidate(1)) == "Chloé Martin"
+  expect contest.withdrawn_rows(contest.layouts["A"]) == [4]
+  expect contest.withdrawn_rows(contest.layouts["B"]) == [2]
+  expect contest.withdrawn_rows(contest.layouts["web"]).is_empty()
+  expect contest.rules.tie == :stop
+}
+
+test "mistakes in the candidates and layouts are refused" {
+  expect refusal(`"candidates": [`, `"candidates": ["DEV PATEL", `)
+    == `candidates has "Dev Patel" twice`
+  expect refusal(`["Dev Patel"]`, `["Dev"]`) == `withdrawn has "Dev", who isn't a candidate`
+  expect refusal(`["Ben Lindqvist", `, `["Amara Okafor", `)
+    == `layout "web" has "Amara Okafor" twice`
+  expect refusal(`["Ben Lindqvist", `, `[`)
+    == `layout "web" leaves out "Ben Lindqvist", who hasn't withdrawn`
+  expect refusal(`["Dev`, `["Amara Okafor", "Ben Lindqvist", "Chloé Martin", "Dev`)
+    == "no candidate is standing"
+  expect refusal(`"ranks": 3`, `"ranks": 0`).contains("must be at least 1")
+  expect refusal("Amara Okafor", each("", "Amara ", `Amara\nOkafor`))
+    .contains("must be one line of text")
+}
+
+test "mistakes in the rules are refused" {
+  expect refusal(`"tie"`, `"ties"`).contains("ties isn't allowed here")
+  expect refusal(`"tie": "stop"`, `"tie": "first"`).contains("rules.tie")
+  expect refusal(`"tie": "stop"`, `"order": ["tie", "tie", "withdrawal"]`).contains("once each")
+}
