@@ -1,12 +1,12 @@
-const sample: Str = embed "../example/contest.json"
+import ./samples { contest_json }
 
 fn refusal(before: Str, after: Str) -> Text {
-  _ = parse(sample.replace(before, after)) catch e { return e.message }
+  _ = parse(contest_json.replace(before, after)) catch e { return e.message }
   "accepted"
 }
 
 test "each layout has its own order, and may leave out a withdrawn candidate" {
-  contest = parse(sample)
+  contest = parse(contest_json)
   expect contest.name(contest.layouts["B"].candidate(1)) == "Chloé Martin"
   expect contest.withdrawn_rows(contest.layouts["A"]) == [4]
   expect contest.withdrawn_rows(contest.layouts["B"]) == [2]

@@ -12,6 +12,10 @@ pub type Reason =
   | withdrawal
   | order_of_rules
   | no_preference_left
+  | duplicate_id
+  | unknown_layout
+  | wrong_shape
+  | unclear_mark
 
 pub data Discard { mark: Mark, reason: Reason }
 

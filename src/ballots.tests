@@ -1,0 +1,20 @@
+import ./input { BadInput }
+
+const header = "batch,ballot,layout,grid\n"
+
+test "a spreadsheet's export is read" {
+  expect parse("\u{feff}Grid,Note, Batch,Ballot,Layout\r\nx./.x,\"a, b\",north, 007 ,A\r\n,,,,\r\n")
+    == [Ballot { batch: "north", id: "007", layout: "A", grid: "x./.x" }]
+}
+
+test "a ballot with no layout or grid is still received" {
+  expect parse("{header}north,1,,\n") == [Ballot { batch: "north", id: "1", layout: "", grid: "" }]
+}
+
+test "a file is refused if its ballots can't be told apart" {
+  expect parse("") fails BadInput { message: `there's no "batch" column` }
+  expect parse("batch,ballot,layout\n") fails BadInput { message: `there's no "grid" column` }
+  expect parse("{header}north,,A,x\n") fails BadInput { message: "line 2: ballot is empty" }
+  expect parse("{header},1,A,x\n") fails BadInput { message: "line 2: batch is empty" }
+  expect parse(each("{header}north,1,A\n", "{header}north,1,A,\"x\n")) fails BadInput { .. }
+}
