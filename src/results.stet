@@ -1,0 +1,22 @@
+// The folder of results, and what goes in each of its files.
+import file_trees
+import system
+import ./contest { Contest }
+import ./rankings { Group }
+import ./settling { Decision }
+
+fn exported_groups(decisions: [Decision]) -> List<Group> {
+  rankings.group(decisions.filter_map(decision => {
+    if decision.verdict.outcome is :exported { some(decision.ranking) } else { none }
+  }))
+}
+
+// The folder appears whole or not at all, and never replaces one that has anything in it.
+pub fn save(folder: Path, contest: Contest, decisions: [Decision]) {
+  groups = exported_groups(decisions)
+  options = system.TreeOptions { max_total_bytes: Size.largest(), allow_empty_target: true }
+  file_trees.save_tree_with(folder, options, tree => {
+    tree.add_file("rankings.csv", add => add(rankings.to_csv(contest, groups)))
+    tree.add_file("rankings.blt", add => add(rankings.to_blt(contest, groups)))
+  })
+}
