@@ -5,6 +5,8 @@ import system
 import ./ballots { Ballot }
 import ./contest
 import ./input { BadInput, bad_input }
+import ./reconciliation
+import ./reports
 import ./results
 import ./settling
 
@@ -43,13 +45,14 @@ fn run(options: Options) -> u8 {
   for file in options.ballots { entered += read_input(file, text => ballots.parse(text)) }
 
   decisions = settling.settle_all(election, entered)
-  results.save(options.out.path(), election, decisions) catch e {
+  counts = reconciliation.reconcile(decisions)
+  results.save(options.out.path(), election, decisions, counts) catch e {
     why = if e.code == "exists" { "it already exists, so name a new folder" } else { "{e}" }
     return report(:not_saved, "can't save {options.out}: {why}")
   }
 
-  is_any_held = decisions.any(decision => decision.verdict.outcome is :held)
-  if is_any_held { Exit.some_held.code } else { Exit.all_settled.code }
+  Console.print(reports.summary(counts).trim_end())
+  if counts.total.held > 0 { Exit.some_held.code } else { Exit.all_settled.code }
 }
 
 fn main() -> u8 {

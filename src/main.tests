@@ -41,6 +41,33 @@ test "paper and online ballots are grouped together" with scenarios {
   })
 }
 
+test "each batch is reconciled" with scenarios {
+  with_tool(() => {
+    expect run_command("contest.json paper.csv online.csv --out out").stdout.lines() == [
+      "batch        received  exported  blank  invalid  held",
+      "north               6         4      1        0     1",
+      "south               5         3      0        1     1",
+      "online              3         3      0        0     0",
+      "all batches        14        10      1        1     2",
+    ]
+    expect lines_of("out/reconciliation.csv")[1..] == [
+      "north,6,4,1,0,1,14,9,3,2",
+      "south,5,3,0,1,1,12,5,4,3",
+      "online,3,3,0,0,0,6,6,0,0",
+      "all batches,14,10,1,1,2,32,20,7,5",
+    ]
+  })
+}
+
+test "a file with no ballots reconciles to zero" with scenarios {
+  with_tool(() => {
+    write_file("none.csv", "batch,ballot,layout,grid\n")
+    expect run_command("contest.json none.csv --out out").exit_code == 0
+    expect lines_of("out/reconciliation.csv")[1..] == ["all batches,0,0,0,0,0,0,0,0,0"]
+    expect lines_of("out/rankings.csv").size == 1
+  })
+}
+
 test "the rankings don't depend on the ballots' identifiers, batches or order" with scenarios {
   with_tool(() => {
     var renamed = "batch,ballot,layout,grid\n"

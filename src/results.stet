@@ -3,6 +3,8 @@ import file_trees
 import system
 import ./contest { Contest }
 import ./rankings { Group }
+import ./reconciliation { Reconciliation }
+import ./reports
 import ./settling { Decision }
 
 fn exported_groups(decisions: [Decision]) -> List<Group> {
@@ -12,11 +14,12 @@ fn exported_groups(decisions: [Decision]) -> List<Group> {
 }
 
 // The folder appears whole or not at all, and never replaces one that has anything in it.
-pub fn save(folder: Path, contest: Contest, decisions: [Decision]) {
+pub fn save(folder: Path, contest: Contest, decisions: [Decision], counts: Reconciliation) {
   groups = exported_groups(decisions)
   options = system.TreeOptions { max_total_bytes: Size.largest(), allow_empty_target: true }
   file_trees.save_tree_with(folder, options, tree => {
     tree.add_file("rankings.csv", add => add(rankings.to_csv(contest, groups)))
     tree.add_file("rankings.blt", add => add(rankings.to_blt(contest, groups)))
+    tree.add_file("reconciliation.csv", add => add(reports.batches_csv(counts)))
   })
 }

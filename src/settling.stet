@@ -7,28 +7,32 @@ import ./verdict { Verdict }
 
 pub data Decision {
   ballot: Ballot,
+  marks_entered: Int,
   verdict: Verdict,
-  ranking: List<Candidate> = [],  // empty unless the ballot is exported
+  ranking: List<Candidate>,  // empty unless the ballot is exported
+}
+
+fn judge(contest: Contest, layout_name: Str, grid: Grid) -> Verdict {
+  marks = grid.marks()
+  layout = contest.layouts.get(layout_name) else return verdict.hold(marks, :unknown_layout)
+  if not grid.has_shape(layout.rows.size, layout.ranks) { return verdict.hold(marks, :wrong_shape) }
+  if grid.rows.any(row => row.has(:unclear)) { return verdict.hold(marks, :unclear_mark) }
+
+  reading.apply_rules(marks, contest.withdrawn_rows(layout), contest.rules)
 }
 
 fn settle(contest: Contest, ballot: Ballot, is_duplicate: Bool) -> Decision {
   grid = Grid.parse(ballot.grid)
-  marks = grid.marks()
-  if is_duplicate {
-    return Decision { ballot, verdict: verdict.hold(marks, :duplicate_id) }
-  }
-
-  layout = contest.layouts.get(ballot.layout)
-    else return Decision { ballot, verdict: verdict.hold(marks, :unknown_layout) }
-  found = if not grid.has_shape(layout.rows.size, layout.ranks) {
-    verdict.hold(marks, :wrong_shape)
-  } else if grid.rows.any(row => row.has(:unclear)) {
-    verdict.hold(marks, :unclear_mark)
+  entered = grid.marks()
+  found = if is_duplicate {
+    verdict.hold(entered, :duplicate_id)
   } else {
-    reading.apply_rules(marks, contest.withdrawn_rows(layout), contest.rules)
+    judge(contest, ballot.layout, grid)
   }
 
-  Decision { ballot, verdict: found, ranking: found.ranked.map(mark => layout.candidate(mark.row)) }
+  ranking = found.ranked.map(mark => contest.layouts[ballot.layout].candidate(mark.row))
+
+  Decision { ballot, marks_entered: entered.size, verdict: found, ranking }
 }
 
 pub fn settle_all(contest: Contest, ballots: [Ballot]) -> List<Decision> {
