@@ -42,6 +42,12 @@ ContestFile is Json
 
 pub fn Contest.name(self, candidate: Candidate) -> Str { @names[Int(candidate)] }
 
+// Returns none if there's no such layout, or it has no such row.
+pub fn Contest.printed_name(self, layout_name: Str, row: Int) -> Str? {
+  layout = try @layouts.get(layout_name)
+  @name(try layout.rows.get(row - 1))
+}
+
 pub fn Contest.withdrawn_rows(self, layout: Layout) -> List<Int> {
   var rows = List<Int>()
   for at, candidate in layout.rows {

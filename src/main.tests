@@ -59,6 +59,59 @@ test "each batch is reconciled" with scenarios {
   })
 }
 
+test "the table shows how many ballots each rule affected" with scenarios {
+  with_tool(() => {
+    _ = run_command("contest.json paper.csv --out out")
+    expect lines_of("out/rules.csv")[..8].map(line => line.cut_last(',').0) == [
+      "reason,contest_rule,ballots,exported,blank,invalid,held,marks_discarded",
+      "tie,stop,2,1,0,1,0,4",
+      "skipped_rank,skip,1,1,0,0,0,0",
+      "two_skipped_ranks,stop,1,1,0,0,0,1",
+      "repeated_name,skip,1,1,0,0,0,1",
+      "withdrawal,skip,1,1,0,0,0,1",
+      "order_of_rules,,1,0,0,0,1,0",
+      "no_preference_left,,1,0,0,1,0,0",
+    ]
+  })
+}
+
+test "only the private files name ballots, and they list every discarded mark" with scenarios {
+  with_tool(() => {
+    _ = run_command("contest.json paper.csv --out out")
+    expect lines_of("out/private/discards.csv")[1..] == [
+      "north,N-003,4,1,Dev Patel,withdrawal",
+      "north,N-004,2,2,Ben Lindqvist,tie",
+      "north,N-004,3,2,Chloé Martin,tie",
+      "south,S-001,1,1,Amara Okafor,tie",
+      "south,S-001,2,1,Ben Lindqvist,tie",
+      "south,S-002,1,2,Chloé Martin,repeated_name",
+      "south,S-003,3,4,Chloé Martin,two_skipped_ranks",
+    ]
+    expect lines_of("out/private/exceptions.csv")[1..] == [
+      "north,N-003,exported,withdrawal",
+      "north,N-004,exported,tie",
+      "north,N-005,blank,",
+      "north,N-006,held,unclear_mark",
+      "south,S-001,invalid,tie no_preference_left",
+      "south,S-002,exported,repeated_name skipped_rank",
+      "south,S-003,exported,two_skipped_ranks",
+      "south,S-004,held,order_of_rules",
+    ]
+    for name in ["rankings.csv", "rankings.blt", "reconciliation.csv", "rules.csv"] {
+      text = lines_of("out/{name}").join("\n")
+      expect not ballots.parse(paper).any(ballot => text.contains(ballot.id))
+    }
+  })
+}
+
+test "an identifier can't run as a spreadsheet formula" with scenarios {
+  with_tool(() => {
+    write_file("odd.csv", "batch,ballot,layout,grid\nweb,=1+1,web,.../.../...\n")
+    _ = run_command("contest.json odd.csv --out out")
+    expect lines_of("out/private/exceptions.csv")[1].contains("'=1+1")
+  })
+}
+
 test "a file with no ballots reconciles to zero" with scenarios {
   with_tool(() => {
     write_file("none.csv", "batch,ballot,layout,grid\n")

@@ -30,7 +30,7 @@ pub data Rules {
   order: Order? = none,
 }
 
-fn Rules.action(self, fault: Fault) -> Action? {
+pub fn Rules.action(self, fault: Fault) -> Action? {
   match fault {
     :tie => @tie
     :skipped_rank => @skipped_rank

@@ -1,5 +1,6 @@
 // Adds up what became of each batch's ballots and marks.
 import ./settling { Decision }
+import ./verdict { Reason }
 
 pub type Tally {
   pub readonly received: Int = 0,
@@ -39,4 +40,17 @@ pub fn reconcile(decisions: [Decision]) -> Reconciliation {
   }
 
   Reconciliation { batches, total }
+}
+
+// The ballots that one reason affected, and the marks that were discarded for it.
+pub data Effect { ballots: Tally, marks_discarded: Int }
+
+pub fn effect_of(reason: Reason, decisions: [Decision]) -> Effect {
+  var ballots = Tally {}, marks_discarded = 0
+  for decision in decisions {
+    if decision.verdict.reasons.has(reason) { ballots.add(decision) }
+    marks_discarded += decision.verdict.discards.count(discard => discard.reason == reason)
+  }
+
+  Effect { ballots, marks_discarded }
 }

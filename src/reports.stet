@@ -1,7 +1,11 @@
 // The reports that people read.
 import csv
 import unicode
+import ./contest { Contest }
+import ./reading { Fault, Rules }
 import ./reconciliation { Reconciliation, Tally }
+import ./settling { Decision }
+import ./verdict { Reason }
 
 const total_label = "all batches"
 const ballot_columns: List<Text> = ["batch", "received", "exported", "blank", "invalid", "held"]
@@ -20,8 +24,8 @@ fn spreadsheet(header: [Text], fill: fn(edit csv.Writer)) -> Text {
 
 fn cells(counts: [Int]) -> List<Text> { counts.map(count => "{count}") }
 
-fn ballot_cells(batch: Str, tally: Tally) -> List<Text> {
-  [copy batch] + cells([tally.received, tally.exported, tally.blank, tally.invalid, tally.held])
+fn ballot_cells(tally: Tally) -> List<Text> {
+  cells([tally.received, tally.exported, tally.blank, tally.invalid, tally.held])
 }
 
 fn mark_cells(tally: Tally) -> List<Text> {
@@ -35,12 +39,69 @@ fn labeled_tallies(counts: Reconciliation) -> List<(Text, Tally)> {
 pub fn batches_csv(counts: Reconciliation) -> Text {
   spreadsheet(ballot_columns + mark_columns, out => {
     for (batch, tally) in labeled_tallies(counts) {
-      out.write_row(ballot_cells(batch, tally) + mark_cells(tally))
+      out.write_row([batch] + ballot_cells(tally) + mark_cells(tally))
     }
   })
 }
 
 pub fn summary(counts: Reconciliation) -> Text {
-  rows = labeled_tallies(counts).map(((batch, tally)) => ballot_cells(batch, tally))
+  rows = labeled_tallies(counts).map(((batch, tally)) => [batch] + ballot_cells(tally))
   unicode.format_table([ballot_columns] + rows, [:left, :right, :right, :right, :right, :right])
+}
+
+fn contest_rule(rules: Rules, reason: Reason) -> Text {
+  fault = Fault.all.first_where(each => each.reason == reason) else return ""
+  if rules.action(fault) is some(action) { return action.name }
+  if fault is :two_skipped_ranks { "as skipped_rank" } else { "not supplied" }
+}
+
+// A ballot is counted under every reason that affected it, so the rows can overlap.
+pub fn rules_csv(rules: Rules, decisions: [Decision]) -> Text {
+  header: List<Text> = [
+    "reason", "contest_rule", "ballots", "exported", "blank", "invalid", "held", "marks_discarded",
+    "meaning",
+  ]
+  spreadsheet(header, out => {
+    for reason in Reason.all {
+      effect = reconciliation.effect_of(reason, decisions)
+      out.write_cell(reason.name)
+      out.write_cell(contest_rule(rules, reason))
+      for cell in ballot_cells(effect.ballots) { out.write_cell(cell) }
+      out.write_cell("{effect.marks_discarded}")
+      out.write_cell(reason.meaning)
+      out.end_row()
+    }
+  })
+}
+
+// Lists every ballot but those that were exported just as they were marked.
+pub fn exceptions_csv(decisions: [Decision]) -> Text {
+  spreadsheet(["batch", "ballot", "outcome", "reasons"], out => {
+    for decision in decisions {
+      found = decision.verdict
+      if found.outcome is :exported and found.reasons.is_empty() { continue }
+      reasons = found.reasons.map(reason => reason.name).join(" ")
+      out.write_row([decision.ballot.batch, decision.ballot.id, found.outcome.name, reasons])
+    }
+  })
+}
+
+pub fn discards_csv(contest: Contest, decisions: [Decision]) -> Text {
+  spreadsheet(["batch", "ballot", "row", "rank", "candidate", "reason"], out => {
+    for decision in decisions {
+      ballot = decision.ballot
+      for discard in decision.verdict.discards {
+        mark = discard.mark
+        name = contest.printed_name(ballot.layout, mark.row) else ""
+        out.write_row([
+          ballot.batch,
+          ballot.id,
+          "{mark.row}",
+          "{mark.rank}",
+          name,
+          discard.reason.name,
+        ])
+      }
+    }
+  })
 }

@@ -21,5 +21,11 @@ pub fn save(folder: Path, contest: Contest, decisions: [Decision], counts: Recon
     tree.add_file("rankings.csv", add => add(rankings.to_csv(contest, groups)))
     tree.add_file("rankings.blt", add => add(rankings.to_blt(contest, groups)))
     tree.add_file("reconciliation.csv", add => add(reports.batches_csv(counts)))
+    tree.add_file("rules.csv", add => add(reports.rules_csv(contest.rules, decisions)))
+
+    // Only these files name ballots, so the others can be shared.
+    tree.add_folder("private")
+    tree.add_file("private/exceptions.csv", add => add(reports.exceptions_csv(decisions)))
+    tree.add_file("private/discards.csv", add => add(reports.discards_csv(contest, decisions)))
   })
 }
