@@ -26,6 +26,8 @@ pub fn Grid.cell(self, place: Mark) -> Cell? {
   if 1 <= place.rank <= row.size { row[place.rank - 1] } else { none }
 }
 
+pub fn Grid.set(edit self, place: Mark, cell: Cell) { @rows[place.row - 1][place.rank - 1] = cell }
+
 pub fn Grid.has_shape(self, rows: Int, ranks: Int) -> Bool {
   @rows.size == rows and @rows.all(row => row.size == ranks)
 }

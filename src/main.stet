@@ -4,6 +4,7 @@ import io
 import system
 import ./ballots { Ballot }
 import ./contest
+import ./corrections { Corrections }
 import ./input { BadInput, bad_input }
 import ./reconciliation
 import ./reports
@@ -21,9 +22,10 @@ type Files = List<cli.File> where it.size > 0
 
 // Converts ranking grids into the grouped rankings that a counting program accepts.
 data Options {
-  contest: cli.File,  // the candidates, layouts and rules, as JSON
-  ballots: Files,     // CSV files with the columns batch, ballot, layout and grid
-  out: cli.File,      // a new or empty folder for the results
+  contest: cli.File,            // the candidates, layouts and rules, as JSON
+  ballots: Files,               // CSV files with the columns batch, ballot, layout and grid
+  corrections: List<cli.File>,  // a CSV file of reviewers' corrections
+  out: cli.File,                // a new or empty folder for the results
 }
 
 Options is cli.Cli {
@@ -35,6 +37,16 @@ fn read_input<T: Owned>(file: cli.File, parse: fn(Str) -> T fails BadInput) -> T
   parse(text) catch e { fail bad_input("{file}: {e.message}") }
 }
 
+fn read_corrections(files: [cli.File], entered: [Ballot]) -> Corrections {
+  ballot_ids = Set.of(entered.map(ballot => ballot.id))
+  var reviewed = Corrections {}
+  for file in files {
+    read_input(file, text => reviewed.add_file(text, ballot_ids))
+  }
+
+  reviewed
+}
+
 fn report(exit: Exit, message: Str) -> u8 {
   io.report(exit.code, "ballot-grids: {system.unquoted_line(message)}")
 }
@@ -44,7 +56,8 @@ fn run(options: Options) -> u8 {
   var entered = List<Ballot>()
   for file in options.ballots { entered += read_input(file, text => ballots.parse(text)) }
 
-  decisions = settling.settle_all(election, entered)
+  reviewed = read_corrections(options.corrections, entered)
+  decisions = settling.settle_all(election, entered, reviewed)
   counts = reconciliation.reconcile(decisions)
   results.save(options.out.path(), election, decisions, counts) catch e {
     why = if e.code == "exists" { "it already exists, so name a new folder" } else { "{e}" }

@@ -6,12 +6,14 @@ import ./samples { contest_json }
 
 const paper: Str = embed "../example/paper.csv"
 const online: Str = embed "../example/online.csv"
+const reviews: Str = embed "../example/corrections.csv"
 
 fn with_tool(scene: fn()) {
   scenarios.run(main, autostart: false, () => {
     write_file("contest.json", contest_json)
     write_file("paper.csv", paper)
     write_file("online.csv", online)
+    write_file("corrections.csv", reviews)
     scene()
   })
 }
@@ -51,10 +53,10 @@ test "each batch is reconciled" with scenarios {
       "all batches        14        10      1        1     2",
     ]
     expect lines_of("out/reconciliation.csv")[1..] == [
-      "north,6,4,1,0,1,14,9,3,2",
-      "south,5,3,0,1,1,12,5,4,3",
-      "online,3,3,0,0,0,6,6,0,0",
-      "all batches,14,10,1,1,2,32,20,7,5",
+      "north,6,4,1,0,1,14,0,9,3,2",
+      "south,5,3,0,1,1,12,0,5,4,3",
+      "online,3,3,0,0,0,6,0,6,0,0",
+      "all batches,14,10,1,1,2,32,0,20,7,5",
     ]
   })
 }
@@ -112,11 +114,25 @@ test "an identifier can't run as a spreadsheet formula" with scenarios {
   })
 }
 
+test "corrections from several files are applied and accounted for" with scenarios {
+  with_tool(() => {
+    write_file("more.csv", "ballot,action,row,rank\nN-005,mark,1,1\n")
+    _ = run_command(
+      "contest.json paper.csv --corrections corrections.csv --corrections more.csv -o out"
+    )
+    expect lines_of("out/reconciliation.csv")[1..3]
+      == ["north,6,6,0,0,0,14,1,12,3,0", "south,5,4,0,0,1,12,0,6,3,3"]
+    expect lines_of("out/private/discards.csv").has("south,S-001,2,1,Ben Lindqvist,reviewer_erase")
+    expect run_command("contest.json online.csv --corrections more.csv --out other")
+      == refusal(2, `more.csv: line 2: there's no ballot "N-005"`)
+  })
+}
+
 test "a file with no ballots reconciles to zero" with scenarios {
   with_tool(() => {
     write_file("none.csv", "batch,ballot,layout,grid\n")
     expect run_command("contest.json none.csv --out out").exit_code == 0
-    expect lines_of("out/reconciliation.csv")[1..] == ["all batches,0,0,0,0,0,0,0,0,0"]
+    expect lines_of("out/reconciliation.csv")[1..] == ["all batches,0,0,0,0,0,0,0,0,0,0"]
     expect lines_of("out/rankings.csv").size == 1
   })
 }

@@ -9,6 +9,7 @@ pub type Tally {
   pub readonly invalid: Int = 0,
   pub readonly held: Int = 0,
   pub readonly marks_entered: Int = 0,
+  pub readonly marks_added: Int = 0,
   pub readonly marks_exported: Int = 0,
   pub readonly marks_discarded: Int = 0,
   pub readonly marks_held: Int = 0,
@@ -27,6 +28,7 @@ fn Tally.add(edit self, decision: Decision) {
   }
 
   @marks_entered += decision.marks_entered
+  @marks_added += decision.marks_added
   @marks_exported += decision.verdict.ranked.size
   @marks_discarded += decision.verdict.discards.size
   @marks_held += decision.verdict.held.size

@@ -11,7 +11,7 @@ const total_label = "all batches"
 const ballot_columns: List<Text> = ["batch", "received", "exported", "blank", "invalid", "held"]
 
 const mark_columns: List<Text> = [
-  "marks_entered", "marks_exported", "marks_discarded", "marks_held",
+  "marks_entered", "marks_added", "marks_exported", "marks_discarded", "marks_held",
 ]
 
 // No cell can run as a formula, and the byte-order mark makes Excel show accents correctly.
@@ -29,7 +29,13 @@ fn ballot_cells(tally: Tally) -> List<Text> {
 }
 
 fn mark_cells(tally: Tally) -> List<Text> {
-  cells([tally.marks_entered, tally.marks_exported, tally.marks_discarded, tally.marks_held])
+  cells([
+    tally.marks_entered,
+    tally.marks_added,
+    tally.marks_exported,
+    tally.marks_discarded,
+    tally.marks_held,
+  ])
 }
 
 fn labeled_tallies(counts: Reconciliation) -> List<(Text, Tally)> {
@@ -92,7 +98,7 @@ pub fn discards_csv(contest: Contest, decisions: [Decision]) -> Text {
       ballot = decision.ballot
       for discard in decision.verdict.discards {
         mark = discard.mark
-        name = contest.printed_name(ballot.layout, mark.row) else ""
+        name = contest.printed_name(decision.layout, mark.row) else ""
         out.write_row([
           ballot.batch,
           ballot.id,

@@ -1,9 +1,10 @@
+import ./grid { Mark }
 import ./samples { ballot, sample_contest }
 
 // Describes each decision by its outcome, its candidates' initials and its reasons.
-fn decide(received: [Ballot]) -> List<Text> {
+fn decide(received: [Ballot], reviewed: Corrections = Corrections {}) -> List<Text> {
   sample = sample_contest()
-  settle_all(sample, received).map(decision => {
+  settle_all(sample, received, reviewed).map(decision => {
     var words: List<Text> = [decision.verdict.outcome.name]
     for candidate in decision.ranking { words.push(sample.name(candidate).first_bytes(1)) }
     for reason in decision.verdict.reasons { words.push(reason.name) }
@@ -30,4 +31,36 @@ test "every copy of an identifier is held, even in another batch" {
     ballot("2", "web", grid),
     ballot("1", "web", grid, "south"),
   ]) == ["held duplicate_id", "exported B", "held duplicate_id"]
+}
+
+fn correct(layout: Str, grid: Str, changes: [Correction]) -> Text {
+  var reviewed = Corrections {}
+  reviewed.by_ballot["1"] = changes
+  decide([ballot("1", layout, grid)], reviewed)[0]
+}
+
+fn box(row: Int, rank: Int) -> Mark { Mark { row, rank } }
+
+test "corrections are applied before the rules" {
+  expect correct("web", "x../.?./...", [:mark(box(2, 2))]) == "exported B C reviewer_mark"
+  expect correct("web", "x../.?./...", [:erase(box(2, 2))]) == "exported B reviewer_erase"
+  expect correct("web", "x../.../...", [:erase(box(1, 1))]) == "blank reviewer_erase"
+  expect correct("web", "x../.x./...", [:mark(box(3, 2))]) == "exported B tie reviewer_mark"
+  expect correct("", "x../.../...", [:layout("web")]) == "exported B reviewer_layout"
+  expect correct("web", "x../.../...", [:layout("Z")]) == "held unknown_layout reviewer_layout"
+}
+
+test "a reviewer can void or hold a ballot, even one that can't be read" {
+  (layout, grid) = each(("web", "x../.../..."), ("Z", "torn"))
+  expect correct(layout, grid, [:invalid]) == "invalid reviewer_invalid"
+  expect correct(layout, grid, [:invalid, :hold]) == "held reviewer_hold"
+}
+
+test "corrections that conflict or don't fit hold the ballot" {
+  grid = "x../.../..."
+  expect correct("web", grid, [:mark(box(1, 1)), :erase(box(1, 1))]) == "held corrections_conflict"
+  expect correct("web", grid, [:layout("web"), :layout("A")]) == "held corrections_conflict"
+  expect correct("web", grid, [:mark(box(2, 2)), :invalid]) == "held corrections_conflict"
+  expect correct("web", grid, [:mark(each(box(4, 1), box(1, 4)))]) == "held correction_misfit"
+  expect correct("web", grid, [:erase(box(2, 1))]) == "held correction_misfit"
 }

@@ -4,18 +4,25 @@ import ./grid { Mark }
 pub type Outcome = exported | blank | invalid | held
 
 // Everything that can affect a ballot. The reports use these names.
-pub table Reason     | meaning: Str {
-  tie                | "several candidates share a rank"
-  skipped_rank       | "a rank is empty and a later one is marked"
-  two_skipped_ranks  | "two or more ranks in a row are skipped"
-  repeated_name      | "a candidate who is already ranked is marked again"
-  withdrawal         | "a withdrawn candidate is marked"
-  order_of_rules     | "the result depends on which rule goes first"
-  no_preference_left | "the rules discarded every mark"
-  duplicate_id       | "another ballot has the same identifier"
-  unknown_layout     | "the contest has no such layout"
-  wrong_shape        | "the grid doesn't have its layout's rows and ranks"
-  unclear_mark       | "a box is neither clearly marked nor empty"
+pub table Reason       | meaning: Str {
+  tie                  | "several candidates share a rank"
+  skipped_rank         | "a rank is empty and a later one is marked"
+  two_skipped_ranks    | "two or more ranks in a row are skipped"
+  repeated_name        | "a candidate who is already ranked is marked again"
+  withdrawal           | "a withdrawn candidate is marked"
+  order_of_rules       | "the result depends on which rule goes first"
+  no_preference_left   | "the rules discarded every mark"
+  duplicate_id         | "another ballot has the same identifier"
+  unknown_layout       | "the contest has no such layout"
+  wrong_shape          | "the grid doesn't have its layout's rows and ranks"
+  unclear_mark         | "a box is neither clearly marked nor empty"
+  reviewer_mark        | "a reviewer added or confirmed a mark"
+  reviewer_erase       | "a reviewer erased a mark"
+  reviewer_layout      | "a reviewer set the layout"
+  reviewer_invalid     | "a reviewer ruled the ballot invalid"
+  reviewer_hold        | "a reviewer held the ballot"
+  corrections_conflict | "the corrections contradict each other"
+  correction_misfit    | "a correction is outside the grid or erases an empty box"
 }
 
 pub data Discard { mark: Mark, reason: Reason }

@@ -1,0 +1,120 @@
+// The reviewers' corrections. They have no order, so a later one never overrides an earlier one.
+import ./grid { Grid, Mark }
+import ./input { Sheet }
+import ./verdict { Reason }
+
+pub type Correction = mark(Mark) | erase(Mark) | layout(Text) | invalid | hold
+
+pub data Corrections { by_ballot: Map<Text, List<Correction>> = Map() }
+
+pub fn Corrections.of(self, ballot_id: Str) -> [Correction] {
+  if @by_ballot.get(ballot_id) is some(found) { found } else { [] }
+}
+
+fn parse_position(sheet: Sheet, column: Str) -> Int {
+  if sheet.required(column).to_int() is some(position) and position >= 1 { return position }
+  fail sheet.mistake("{column} must be a whole number from 1")
+}
+
+fn parse_mark(sheet: Sheet) -> Mark {
+  Mark { row: parse_position(sheet, "row"), rank: parse_position(sheet, "rank") }
+}
+
+fn parse_correction(sheet: Sheet) -> Correction {
+  action = sheet.required("action").lower_ascii()
+  correction: Correction = match action {
+    "mark" => :mark(parse_mark(sheet))
+    "erase" => :erase(parse_mark(sheet))
+    "layout" => :layout(sheet.required("layout"))
+    "invalid" => :invalid
+    "hold" => :hold
+    else => fail sheet.mistake("action must be mark, erase, layout, invalid or hold")
+  }
+
+  // "invalid" with a row may have been meant for one mark, and not for the whole ballot.
+  for column in ["row", "rank", "layout"] {
+    is_used = if column == "layout" {
+      correction is :layout(_)
+    } else {
+      correction is :mark(_) | :erase(_)
+    }
+
+    if not is_used and not sheet.cell(column).is_empty() {
+      fail sheet.mistake("{action} takes no {column}")
+    }
+  }
+
+  correction
+}
+
+// An unknown identifier is refused, or the ballot that was meant would be counted uncorrected.
+pub fn Corrections.add_file(edit self, text: Str, ballot_ids: Set<Text>) {
+  var sheet = Sheet.open(text, ["ballot", "action"])
+  while sheet.next() {
+    id = sheet.required("ballot")
+    if not ballot_ids.has(id) { fail sheet.mistake("there's no ballot \"{id}\"") }
+    correction = parse_correction(sheet)
+    @by_ballot.get_or_insert(id, []).push_unique(correction)
+  }
+}
+
+pub fn Correction.reason(self) -> Reason {
+  match self {
+    :mark(_) => :reviewer_mark
+    :erase(_) => :reviewer_erase
+    :layout(_) => :reviewer_layout
+    :invalid => :reviewer_invalid
+    :hold => :reviewer_hold
+  }
+}
+
+fn Correction.contradicts(self, other: Correction) -> Bool {
+  match self {
+    :mark(place) => other == :erase(place)
+    :erase(place) => other == :mark(place)
+    :layout(name) => other is :layout(another) and another != name
+    :invalid | :hold => other != self
+  }
+}
+
+fn Correction.fits(self, grid: Grid) -> Bool {
+  match self {
+    :mark(place) => grid.cell(place) is not none
+    :erase(place) => grid.cell(place) is some(:marked | :unclear)
+    :layout(_) | :invalid | :hold => true
+  }
+}
+
+// Says why a ballot is held as it was entered, with none of its corrections applied.
+pub fn reason_to_hold(grid: Grid, changes: [Correction]) -> Reason? {
+  if changes.has(:hold) { return :reviewer_hold }
+  if changes.any(one => changes.any(other => one.contradicts(other))) {
+    return :corrections_conflict
+  }
+
+  if not changes.all(change => change.fits(grid)) { return :correction_misfit }
+  none
+}
+
+pub fn corrected_grid(entered: Grid, changes: [Correction]) -> Grid {
+  require changes.all(change => change.fits(entered))
+
+  var grid = entered
+  for change in changes {
+    match change {
+      :mark(place) => grid.set(place, :marked)
+      :erase(place) => grid.set(place, :empty)
+      :layout(_) | :invalid | :hold => {}
+    }
+  }
+
+  grid
+}
+
+pub fn corrected_layout(entered: Str, changes: [Correction]) -> Text {
+  for change in changes {
+    if change is :layout(name) { return name }
+  }
+
+  entered
+}
