@@ -6,6 +6,7 @@ import ./ballots { Ballot }
 import ./contest
 import ./corrections { Corrections }
 import ./input { BadInput, bad_input }
+import ./manifest
 import ./reconciliation
 import ./reports
 import ./results
@@ -25,6 +26,7 @@ data Options {
   contest: cli.File,            // the candidates, layouts and rules, as JSON
   ballots: Files,               // CSV files with the columns batch, ballot, layout and grid
   corrections: List<cli.File>,  // a CSV file of reviewers' corrections
+  manifest: cli.File?,          // a CSV file of how many ballots each batch received
   out: cli.File,                // a new or empty folder for the results
 }
 
@@ -58,7 +60,11 @@ fn run(options: Options) -> u8 {
 
   reviewed = read_corrections(options.corrections, entered)
   decisions = settling.settle_all(election, entered, reviewed)
-  counts = reconciliation.reconcile(decisions)
+  var counts = reconciliation.reconcile(decisions)
+  if options.manifest is some(file) {
+    counts = read_input(file, text => reconciliation.with_manifest(counts, manifest.parse(text)))
+  }
+
   results.save(options.out.path(), election, decisions, counts) catch e {
     why = if e.code == "exists" { "it already exists, so name a new folder" } else { "{e}" }
     return report(:not_saved, "can't save {options.out}: {why}")

@@ -53,10 +53,10 @@ test "each batch is reconciled" with scenarios {
       "all batches        14        10      1        1     2",
     ]
     expect lines_of("out/reconciliation.csv")[1..] == [
-      "north,6,4,1,0,1,14,0,9,3,2",
-      "south,5,3,0,1,1,12,0,5,4,3",
-      "online,3,3,0,0,0,6,0,6,0,0",
-      "all batches,14,10,1,1,2,32,0,20,7,5",
+      "north,6,4,1,0,1,0,14,0,9,3,2",
+      "south,5,3,0,1,1,0,12,0,5,4,3",
+      "online,3,3,0,0,0,0,6,0,6,0,0",
+      "all batches,14,10,1,1,2,0,32,0,20,7,5",
     ]
   })
 }
@@ -121,10 +121,36 @@ test "corrections from several files are applied and accounted for" with scenari
       "contest.json paper.csv --corrections corrections.csv --corrections more.csv -o out"
     )
     expect lines_of("out/reconciliation.csv")[1..3]
-      == ["north,6,6,0,0,0,14,1,12,3,0", "south,5,4,0,0,1,12,0,6,3,3"]
+      == ["north,6,6,0,0,0,0,14,1,12,3,0", "south,5,4,0,0,1,0,12,0,6,3,3"]
     expect lines_of("out/private/discards.csv").has("south,S-001,2,1,Ben Lindqvist,reviewer_erase")
     expect run_command("contest.json online.csv --corrections more.csv --out other")
       == refusal(2, `more.csv: line 2: there's no ballot "N-005"`)
+  })
+}
+
+test "ballots that the manifest lists but nobody entered are held" with scenarios {
+  with_tool(() => {
+    write_file("manifest.csv", "batch,received\nlost,2\nonline,4\n")
+    outcome = run_command("contest.json online.csv --manifest manifest.csv --out out")
+    expect outcome.exit_code == 1
+      and outcome.stdout.ends_with("Held includes 3 received but never entered.\n")
+    expect lines_of("out/reconciliation.csv")[1..] == [
+      "lost,2,0,0,0,2,2,0,0,0,0,0",
+      "online,4,3,0,0,1,1,6,0,6,0,0",
+      "all batches,6,3,0,0,3,3,6,0,6,0,0",
+    ]
+  })
+}
+
+test "ballots that the manifest doesn't cover stop the run" with scenarios {
+  (row, message) = each(
+    ("online,2", `batch "online" has 3 entered, but only 2 received`),
+    ("web,3", `batch "online" isn't listed`),
+  )
+  with_tool(() => {
+    write_file("manifest.csv", "batch,received\n{row}\n")
+    expect run_command("contest.json online.csv --manifest manifest.csv --out out")
+      == refusal(2, "manifest.csv: {message}")
   })
 }
 
@@ -132,7 +158,7 @@ test "a file with no ballots reconciles to zero" with scenarios {
   with_tool(() => {
     write_file("none.csv", "batch,ballot,layout,grid\n")
     expect run_command("contest.json none.csv --out out").exit_code == 0
-    expect lines_of("out/reconciliation.csv")[1..] == ["all batches,0,0,0,0,0,0,0,0,0,0"]
+    expect lines_of("out/reconciliation.csv")[1..] == ["all batches,0,0,0,0,0,0,0,0,0,0,0"]
     expect lines_of("out/rankings.csv").size == 1
   })
 }

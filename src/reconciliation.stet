@@ -1,4 +1,6 @@
 // Adds up what became of each batch's ballots and marks.
+import ./input { bad_input }
+import ./manifest { Manifest }
 import ./settling { Decision }
 import ./verdict { Reason }
 
@@ -8,6 +10,7 @@ pub type Tally {
   pub readonly blank: Int = 0,
   pub readonly invalid: Int = 0,
   pub readonly held: Int = 0,
+  pub readonly missing: Int = 0,  // the held ballots that were received but never entered
   pub readonly marks_entered: Int = 0,
   pub readonly marks_added: Int = 0,
   pub readonly marks_exported: Int = 0,
@@ -39,6 +42,33 @@ pub fn reconcile(decisions: [Decision]) -> Reconciliation {
   for decision in decisions {
     batches.get_or_insert(decision.ballot.batch, Tally {}).add(decision)
     total.add(decision)
+  }
+
+  Reconciliation { batches, total }
+}
+
+fn Tally.hold_missing(edit self, count: Size) {
+  @received += count
+  @held += count
+  @missing += count
+}
+
+// A ballot that arrived but was never entered is held. One that was entered but never arrived stops
+// the run, since nothing says which of the batch's ballots it is.
+pub fn with_manifest(entered: Reconciliation, manifest: Manifest) -> Reconciliation {
+  for batch, _ in entered.batches {
+    if not manifest.received.has(batch) { fail bad_input("batch \"{batch}\" isn't listed") }
+  }
+
+  var batches = Map<Text, Tally>(), total = entered.total
+  for batch, received in manifest.received {
+    var tally = entered.batches.get(batch) else Tally {}
+    missing = Size.of(received - tally.received) else fail bad_input(
+      "batch \"{batch}\" has {tally.received} entered, but only {received} received"
+    )
+    tally.hold_missing(missing)
+    total.hold_missing(missing)
+    batches[batch] = tally
   }
 
   Reconciliation { batches, total }

@@ -43,16 +43,22 @@ fn labeled_tallies(counts: Reconciliation) -> List<(Text, Tally)> {
 }
 
 pub fn batches_csv(counts: Reconciliation) -> Text {
-  spreadsheet(ballot_columns + mark_columns, out => {
+  spreadsheet(ballot_columns + ["held_as_missing"] + mark_columns, out => {
     for (batch, tally) in labeled_tallies(counts) {
-      out.write_row([batch] + ballot_cells(tally) + mark_cells(tally))
+      out.write_row([batch] + ballot_cells(tally) + ["{tally.missing}"] + mark_cells(tally))
     }
   })
 }
 
 pub fn summary(counts: Reconciliation) -> Text {
   rows = labeled_tallies(counts).map(((batch, tally)) => [batch] + ballot_cells(tally))
-  unicode.format_table([ballot_columns] + rows, [:left, :right, :right, :right, :right, :right])
+  var text =
+    unicode.format_table([ballot_columns] + rows, [:left, :right, :right, :right, :right, :right])
+  if counts.total.missing > 0 {
+    text.add("Held includes {counts.total.missing} received but never entered.\n")
+  }
+
+  text
 }
 
 fn contest_rule(rules: Rules, reason: Reason) -> Text {

@@ -1,0 +1,4 @@
+batch,received
+north,6
+south,6
+online,3
