@@ -49,12 +49,39 @@ fn Rules.gap_fault(self, empty_ranks: Int) -> Fault {
   }
 }
 
+// No row comes twice, and each mark has a later rank than the one before.
+pub spec fn is_strict(ranked: [Mark]) -> Bool {
+  every i in 0..ranked.size {
+    every j in 0..i {
+      ranked[j].row != ranked[i].row and ranked[j].rank < ranked[i].rank
+    }
+  }
+}
+
+spec fn Rules.allows_discard(self, reason: Reason) -> Bool {
+  any fault: Fault {
+    fault.reason == reason and @action(fault) is some(:skip | :stop | :invalid)
+  }
+}
+
+// What no choice of rules may do to a voter's marks.
+spec fn is_faithful(found: Verdict, marks: [Mark], withdrawn_rows: [Int]) -> Bool {
+  is_strict(found.ranked)
+    and (found.outcome is :exported) == (found.ranked.size > 0)
+    and (every mark in found.ranked { marks.has(mark) and not withdrawn_rows.has(mark.row) })
+    and every mark: Mark { found.times_listed(mark) == marks.count_of(mark) }
+}
+
 // A ballot that's partly read. Each of its marks is in one of the three lists.
 data Reading {
   unread: List<Mark>,
   ranked: List<Mark> = [],
   discards: List<Discard> = [],
   reasons: List<Reason> = [],
+}
+
+spec fn Reading.times_listed(self, mark: Mark) -> Int {
+  @unread.count_of(mark) + @ranked.count_of(mark) + verdict.times_discarded(@discards, mark)
 }
 
 fn Reading.is_at_fault(self, mark: Mark, fault: Fault, withdrawn_rows: [Int]) -> Bool {
@@ -67,6 +94,8 @@ fn Reading.is_at_fault(self, mark: Mark, fault: Fault, withdrawn_rows: [Int]) ->
 }
 
 fn Reading.discard(edit self, marks: [Mark], reason: Reason) {
+  claim every mark: Mark { @times_listed(mark) == (old self).times_listed(mark) }
+
   @discards += verdict.discard_all(@unread.filter(mark => marks.has(mark)), reason)
   @unread.retain(mark => not marks.has(mark))
   @reasons.push_unique(reason)
@@ -81,10 +110,23 @@ fn Reading.finish(take self) -> Verdict {
 }
 
 fn read_in_order(marks: [Mark], withdrawn_rows: [Int], rules: Rules, order: Order) -> Verdict {
+  claim is_faithful(result, marks, withdrawn_rows)
+  claim every discard in result.discards { rules.allows_discard(discard.reason) }
+
   if marks.is_empty() { return Verdict { outcome: :blank } }
 
   var reading = Reading { unread: copy marks }, last_rank = 0
   while reading.unread.find_min_by(mark => mark.rank) is some(at) {
+    invariant is_strict(reading.ranked)
+    invariant every mark in reading.unread { marks.has(mark) }
+    invariant every mark in reading.ranked { marks.has(mark) and not withdrawn_rows.has(mark.row) }
+    invariant every done in reading.ranked {
+      every mark in reading.unread { done.rank < mark.rank }
+    }
+
+    invariant every mark: Mark { reading.times_listed(mark) == marks.count_of(mark) }
+    invariant every discard in reading.discards { rules.allows_discard(discard.reason) }
+
     rank = reading.unread[at].rank
     column = reading.unread.filter(mark => mark.rank == rank)
     found: Fault? = if rank > last_rank + 1 {
@@ -131,6 +173,9 @@ fn has_shared_rank(marks: [Mark]) -> Bool {
 
 // If the contest gives its rules no order, they settle a ballot only when every order agrees.
 pub fn apply_rules(marks: [Mark], withdrawn_rows: [Int], rules: Rules) -> Verdict {
+  claim is_faithful(result, marks, withdrawn_rows)
+  claim every discard in result.discards { rules.allows_discard(discard.reason) }
+
   if rules.order is some(order) { return read_in_order(marks, withdrawn_rows, rules, order) }
 
   first = read_in_order(marks, withdrawn_rows, rules, every_order[0])

@@ -35,6 +35,14 @@ pub data Verdict {
   reasons: List<Reason> = [],  // what affected the ballot, each once
 }
 
+pub spec fn times_discarded(discards: [Discard], mark: Mark) -> Int {
+  discards.count(discard => discard.mark == mark)
+}
+
+pub spec fn Verdict.times_listed(self, mark: Mark) -> Int {
+  @ranked.count_of(mark) + times_discarded(@discards, mark) + @held.count_of(mark)
+}
+
 pub fn hold(marks: [Mark], reason: Reason) -> Verdict {
   Verdict { outcome: :held, held: copy marks, reasons: [reason] }
 }
@@ -44,5 +52,7 @@ pub fn invalidate(marks: [Mark], reason: Reason) -> Verdict {
 }
 
 pub fn discard_all(marks: [Mark], reason: Reason) -> List<Discard> {
+  claim every mark: Mark { times_discarded(result, mark) == marks.count_of(mark) }
+
   marks.map(mark => Discard { mark, reason })
 }
