@@ -49,6 +49,8 @@ pub fn Contest.printed_name(self, layout_name: Str, row: Int) -> Str? {
 }
 
 pub fn Contest.withdrawn_rows(self, layout: Layout) -> List<Int> {
+  claim every at, candidate in layout.rows { result.has(at + 1) == @withdrawn.has(candidate) }
+
   var rows = List<Int>()
   for at, candidate in layout.rows {
     if @withdrawn.has(candidate) { rows.push(at + 1) }

@@ -1,5 +1,5 @@
 // The reviewers' corrections. They have no order, so a later one never overrides an earlier one.
-import ./grid { Grid, Mark }
+import ./grid { Cell, Grid, Mark }
 import ./input { Sheet }
 import ./verdict { Reason }
 
@@ -96,19 +96,28 @@ pub fn reason_to_hold(grid: Grid, changes: [Correction]) -> Reason? {
   none
 }
 
-pub fn corrected_grid(entered: Grid, changes: [Correction]) -> Grid {
-  require changes.all(change => change.fits(entered))
+fn corrected_cell(entered: Cell, place: Mark, changes: [Correction]) -> Cell {
+  if changes.has(:erase(place)) {
+    :empty
+  } else if changes.has(:mark(place)) {
+    :marked
+  } else {
+    entered
+  }
+}
 
-  var grid = entered
-  for change in changes {
-    match change {
-      :mark(place) => grid.set(place, :marked)
-      :erase(place) => grid.set(place, :empty)
-      :layout(_) | :invalid | :hold => {}
-    }
+pub fn corrected_grid(entered: Grid, changes: [Correction]) -> Grid {
+  claim every place: Mark {
+    result.cell(place) == entered.cell(place).map(cell => corrected_cell(cell, place, changes))
   }
 
-  grid
+  rows = List.filled_by(entered.rows.size, row => {
+    List.filled_by(entered.rows[row].size, column => {
+      corrected_cell(entered.rows[row][column], Mark { row: row + 1, rank: column + 1 }, changes)
+    })
+  })
+
+  Grid { rows }
 }
 
 pub fn corrected_layout(entered: Str, changes: [Correction]) -> Text {

@@ -26,19 +26,29 @@ pub fn Grid.cell(self, place: Mark) -> Cell? {
   if 1 <= place.rank <= row.size { row[place.rank - 1] } else { none }
 }
 
-pub fn Grid.set(edit self, place: Mark, cell: Cell) { @rows[place.row - 1][place.rank - 1] = cell }
-
 pub fn Grid.has_shape(self, rows: Int, ranks: Int) -> Bool {
   @rows.size == rows and @rows.all(row => row.size == ranks)
 }
 
+pub spec fn Grid.has_mark(self, place: Mark) -> Bool { @cell(place) is some(:marked | :unclear) }
+
 // Lists the marks, clear or not, row by row.
 pub fn Grid.marks(self) -> List<Mark> {
-  claim every mark in result { @cell(mark) is some(:marked | :unclear) }
+  claim every mark in result { @has_mark(mark) }
+  claim every mark: Mark { result.count_of(mark) == Int(@has_mark(mark)) }
 
   var marks = List<Mark>()
   for row, cells in @rows {
+    invariant every mark: Mark {
+      marks.count_of(mark) == Int(@has_mark(mark) and mark.row <= row)
+    }
+
     for column, cell in cells {
+      invariant every mark: Mark {
+        is_passed = mark.row <= row or (mark.row == row + 1 and mark.rank <= column)
+        marks.count_of(mark) == Int(@has_mark(mark) and is_passed)
+      }
+
       if cell is not :empty { marks.push(Mark { row: row + 1, rank: column + 1 }) }
     }
   }

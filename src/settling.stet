@@ -2,7 +2,7 @@
 import ./ballots { Ballot }
 import ./contest { Candidate, Contest }
 import ./corrections { Correction, Corrections }
-import ./grid { Grid }
+import ./grid { Grid, Mark }
 import ./reading
 import ./verdict { Reason, Verdict }
 
@@ -15,7 +15,22 @@ pub data Decision {
   ranking: List<Candidate>,  // empty unless the ballot is exported
 }
 
+spec fn printed_at(contest: Contest, layout_name: Str, row: Int) -> Candidate? {
+  layout = try contest.layouts.get(layout_name)
+  if 1 <= row <= layout.rows.size { layout.rows[row - 1] } else { none }
+}
+
 fn judge(contest: Contest, layout_name: Str, grid: Grid) -> Verdict {
+  claim reading.is_strict(result.ranked)
+  claim (result.outcome is :exported) == (result.ranked.size > 0)
+  claim every mark in result.ranked {
+    grid.cell(mark) == :marked
+      and printed_at(contest, layout_name, mark.row) is some(candidate)
+      and not contest.withdrawn.has(candidate)
+  }
+
+  claim every mark: Mark { result.times_listed(mark) == Int(grid.has_mark(mark)) }
+
   marks = grid.marks()
   layout = contest.layouts.get(layout_name) else return verdict.hold(marks, :unknown_layout)
   if not grid.has_shape(layout.rows.size, layout.ranks) { return verdict.hold(marks, :wrong_shape) }
@@ -37,6 +52,29 @@ fn hold_as_entered(ballot: Ballot, entered: Grid, reason: Reason) -> Decision {
 }
 
 fn settle(contest: Contest, ballot: Ballot, changes: [Correction], is_duplicate: Bool) -> Decision {
+  claim result.ballot == ballot
+  claim (result.verdict.outcome is :exported) == (result.ranking.size > 0)
+
+  // No candidate is ranked twice, or after withdrawing.
+  claim every i, candidate in result.ranking {
+    not contest.withdrawn.has(candidate) and every j in 0..i { result.ranking[j] != candidate }
+  }
+
+  // Each preference has a clear mark beside that candidate's name, and they keep the voter's order.
+  claim reading.is_strict(result.verdict.ranked)
+  claim result.ranking.size == result.verdict.ranked.size
+  claim result.layout == ballot.layout or changes.has(:layout(result.layout))
+  claim every i, mark in result.verdict.ranked {
+    printed_at(contest, result.layout, mark.row) == result.ranking[i]
+      and (Grid.parse(ballot.grid).cell(mark) == :marked or changes.has(:mark(mark)))
+      and not changes.has(:erase(mark))
+  }
+
+  // Each mark that was entered is exported, discarded or held, exactly once.
+  claim every mark: Mark {
+    if Grid.parse(ballot.grid).has_mark(mark) { result.verdict.times_listed(mark) == 1 }
+  }
+
   entered = Grid.parse(ballot.grid)
   if is_duplicate { return hold_as_entered(ballot, entered, :duplicate_id) }
   if corrections.reason_to_hold(entered, changes) is some(reason) {
@@ -62,6 +100,8 @@ fn settle(contest: Contest, ballot: Ballot, changes: [Correction], is_duplicate:
 }
 
 pub fn settle_all(contest: Contest, ballots: [Ballot], reviewed: Corrections) -> List<Decision> {
+  claim result.size == ballots.size and every i, ballot in ballots { result[i].ballot == ballot }
+
   var copies = Map<Text, Int>()
   for ballot in ballots { copies.increment(ballot.id) }
 

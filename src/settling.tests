@@ -1,4 +1,3 @@
-import ./grid { Mark }
 import ./samples { ballot, sample_contest }
 
 // Describes each decision by its outcome, its candidates' initials and its reasons.
