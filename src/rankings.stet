@@ -5,15 +5,34 @@ import ./contest { Candidate, Contest }
 
 pub data Group { ranking: List<Candidate>, ballots: Int }
 
+fn count_each(rankings: [List<Candidate>]) -> Map<List<Candidate>, Int> {
+  claim result.values().sum() == rankings.size
+  claim every ranking, ballots in result { ballots == rankings.count_of(ranking) and ballots > 0 }
+
+  var counts = Map<List<Candidate>, Int>()
+  for at, ranking in rankings {
+    invariant counts.values().sum() == at
+    invariant every seen in rankings[..at] { counts.has(seen) }
+    invariant every seen, ballots in counts {
+      ballots == rankings[..at].count_of(seen) and ballots > 0
+    }
+
+    counts.increment(ranking)
+  }
+
+  counts
+}
+
 // The commonest ranking comes first. Equal counts go by the contest's list of candidates, so that
 // the order says nothing about which ballot came first.
 pub fn group(rankings: [List<Candidate>]) -> List<Group> {
-  var counts = Map<List<Candidate>, Int>()
-  for ranking in rankings { counts.increment(ranking) }
+  claim result.sum(each => each.ballots) == rankings.size
+  claim every each in result {
+    each.ballots == rankings.count_of(each.ranking) and each.ballots > 0
+  }
 
-  counts.entry_list()
-    .map(entry => Group { ranking: entry.key, ballots: entry.value })
-    .sorted_by(each => (-each.ballots, each.ranking.map(candidate => Int(candidate))))
+  groups = count_each(rankings).map((ranking, ballots) => Group { ranking, ballots })
+  groups.sorted_by(each => (-each.ballots, each.ranking.map(candidate => Int(candidate))))
 }
 
 pub fn to_csv(contest: Contest, groups: [Group]) -> Text {

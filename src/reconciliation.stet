@@ -2,7 +2,7 @@
 import ./input { bad_input }
 import ./manifest { Manifest }
 import ./settling { Decision }
-import ./verdict { Reason }
+import ./verdict { Outcome, Reason }
 
 pub type Tally {
   pub readonly received: Int = 0,
@@ -21,6 +21,15 @@ pub type Tally {
 
 pub data Reconciliation { batches: Map<Text, Tally>, total: Tally }
 
+spec fn Tally.count(self, outcome: Outcome) -> Int {
+  match outcome {
+    :exported => @exported
+    :blank => @blank
+    :invalid => @invalid
+    :held => @held
+  }
+}
+
 fn Tally.add(edit self, decision: Decision) {
   @received += 1
   match decision.verdict.outcome {
@@ -38,6 +47,16 @@ fn Tally.add(edit self, decision: Decision) {
 }
 
 pub fn reconcile(decisions: [Decision]) -> Reconciliation {
+  claim result.total.received == decisions.size
+  claim every outcome: Outcome {
+    result.total.count(outcome) == decisions.count(each => each.verdict.outcome == outcome)
+  }
+
+  claim every decision in decisions { result.batches.has(decision.ballot.batch) }
+  claim every batch, tally in result.batches {
+    tally.received == decisions.count(each => each.ballot.batch == batch)
+  }
+
   var batches = Map<Text, Tally>(), total = Tally {}
   for decision in decisions {
     batches.get_or_insert(decision.ballot.batch, Tally {}).add(decision)
@@ -56,6 +75,12 @@ fn Tally.hold_missing(edit self, count: Size) {
 // A ballot that arrived but was never entered is held. One that was entered but never arrived stops
 // the run, since nothing says which of the batch's ballots it is.
 pub fn with_manifest(entered: Reconciliation, manifest: Manifest) -> Reconciliation {
+  claim if succeeds {
+    every batch, received in manifest.received { result.batches.get(batch)?.received == received }
+  }
+
+  claim if succeeds { result.total.exported == entered.total.exported }
+
   for batch, _ in entered.batches {
     if not manifest.received.has(batch) { fail bad_input("batch \"{batch}\" isn't listed") }
   }

@@ -8,6 +8,9 @@ import ./reports
 import ./settling { Decision }
 
 fn exported_groups(decisions: [Decision]) -> List<Group> {
+  claim result.sum(each => each.ballots)
+    == decisions.count(each => each.verdict.outcome == :exported)
+
   rankings.group(decisions.filter_map(decision => {
     if decision.verdict.outcome is :exported { some(decision.ranking) } else { none }
   }))
