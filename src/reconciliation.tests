@@ -1,0 +1,67 @@
+import ./corrections { Correction, Corrections }
+import ./grid { Mark }
+import ./reading { Rules }
+import ./samples { ballot, sample_contest }
+
+// Few values are used, so that identifiers, batches and corrections often collide.
+type Small = Int where 0 <= it <= 3
+type Boxes = Int where 0 <= it < 512
+type Review = mark(Small, Small) | erase(Small, Small) | layout(Bool) | invalid | hold
+
+data Entry { batch: Small, id: u8, boxes: Boxes, is_faint: Bool, first: Review?, second: Review? }
+
+fn Review.correction(self) -> Correction {
+  match self {
+    :mark(row, rank) => :mark(Mark { row: row + 1, rank: rank + 1 })
+    :erase(row, rank) => :erase(Mark { row: row + 1, rank: rank + 1 })
+    :layout(is_right) => :layout(if is_right { "web" } else { "A" })
+    :invalid => :invalid
+    :hold => :hold
+  }
+}
+
+fn Entry.grid(self) -> Text {
+  var text = ""
+  for at in 0..9 {
+    if at == 3 or at == 6 { text.add("/") }
+    text.add(
+      if ((@boxes >> at) & 1) == 0 { "." } else if @is_faint and at == 0 { "?" } else { "x" }
+    )
+  }
+
+  text
+}
+
+test "ballots and marks add up under any rules and corrections" (
+  rules: Rules,
+  entries: List<Entry>,
+) {
+  var election = sample_contest(), reviewed = Corrections {}
+  election.rules = rules
+  for entry in entries {
+    for review in [entry.first, entry.second] {
+      given = review else continue
+      reviewed.by_ballot.get_or_insert("{entry.id}", []).push(given.correction())
+    }
+  }
+
+  received = entries.map(entry => ballot("{entry.id}", "web", entry.grid(), "{entry.batch}"))
+  decisions = settling.settle_all(election, received, reviewed)
+  counts = reconcile(decisions)
+  for batch, tally in counts.batches {
+    own = received.filter(each => each.batch == batch)
+    expect tally.exported + tally.blank + tally.invalid + tally.held == own.size
+    expect tally.marks_entered == own.sum(each => each.grid.count("x") + each.grid.count("?"))
+    expect tally.marks_entered + tally.marks_added
+      == tally.marks_exported + tally.marks_discarded + tally.marks_held
+  }
+
+  expect Reason.all.sum(reason => effect_of(reason, decisions).marks_discarded)
+    == counts.total.marks_discarded
+
+  // The order of the corrections makes no difference.
+  for id in reviewed.by_ballot.keys() { reviewed.by_ballot[id].reverse() }
+  again = settling.settle_all(election, received, reviewed)
+  expect reconcile(again) == counts
+  expect again.map(each => each.ranking) == decisions.map(each => each.ranking)
+}
