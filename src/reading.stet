@@ -171,6 +171,8 @@ fn has_shared_rank(marks: [Mark]) -> Bool {
   marks.any(mark => marks.count(other => other.rank == mark.rank) > 1)
 }
 
+fn ranked_rows(found: Verdict) -> List<Int> { found.ranked.map(mark => mark.row) }
+
 // If the contest gives its rules no order, they settle a ballot only when every order agrees.
 pub fn apply_rules(marks: [Mark], withdrawn_rows: [Int], rules: Rules) -> Verdict {
   claim is_faithful(result, marks, withdrawn_rows)
@@ -183,7 +185,7 @@ pub fn apply_rules(marks: [Mark], withdrawn_rows: [Int], rules: Rules) -> Verdic
 
   for order in every_order[1..] {
     other = read_in_order(marks, withdrawn_rows, rules, order)
-    if other.outcome != first.outcome or other.ranked != first.ranked {
+    if other.outcome != first.outcome or ranked_rows(other) != ranked_rows(first) {
       return verdict.hold(marks, :order_of_rules)
     }
   }

@@ -73,6 +73,11 @@ test "a tie with a withdrawn candidate is held if the order of the rules matters
   expect judge("x./.x/.x/.x", rules) == "exported 1 withdrawal=1 tie=2"
 }
 
+test "orders that reach one ranking by different marks agree" {
+  expect judge(".xx/xx.", Rules { tie: :skip, repeated_name: :skip })
+    == "exported 2 1 repeated_name=2"
+}
+
 // A plain model, which walks the columns. Each column lists the rows that are marked in it, and
 // row 3 has withdrawn.
 fn model(columns: [List<Int>], rules: Rules, order: [Fault]) -> (Outcome, List<Int>) {
@@ -129,7 +134,8 @@ fn model_in_any_order(columns: [List<Int>], rules: Rules) -> (Outcome, List<Int>
   if answers.size == 1 { answers[0] } else { (:held, []) }
 }
 
-test "every grid of three rows and four ranks matches the model" (rules: Rules) {
+// Tries every grid of three rows and four ranks.
+fn compare_with_model(rules: Rules) {
   for bits in 0..4096 {
     var marks = List<Mark>(), columns = List.filled(4, List<Int>())
     for bit in 0..12 {
@@ -145,4 +151,16 @@ test "every grid of three rows and four ranks matches the model" (rules: Rules) 
     expect accounted.sorted_by(mark => (mark.row, mark.rank)) == marks
     expect found.discards.all(discard => found.reasons.has(discard.reason))
   }
+}
+
+test "generated rules match the model" (rules: Rules) { compare_with_model(rules) }
+
+// Most generated rules end a ballot at its first fault, so these are the ones that read on.
+test "lenient rules match the model" {
+  compare_with_model(Rules {
+    tie: each(Action.skip, Action.stop),
+    skipped_rank: each(Action.skip, Action.stop),
+    repeated_name: each(Action.skip, Action.stop),
+    withdrawal: each(Action.skip, Action.stop),
+  })
 }
