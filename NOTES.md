@@ -22,3 +22,29 @@
 5. A ballot that the supplied rules don't settle is held. Nothing is guessed.
 6. Ballot identifiers never enter the rankings, and neither does the order of the ballots.
 7. The results are written whole or not at all, and never over earlier results.
+
+## Other rules that a user would notice
+- A ballot is held if it has an unclear mark anywhere, an unknown layout, or a grid of the wrong
+  shape. `X` is a mark too, and any other symbol is unclear. A wrong shape is mended in the ballot file.
+- Every ballot that shares an identifier is held, and its corrections aren't applied.
+- Identifiers, batches and layouts are compared exactly, apart from space around a CSV cell.
+- A row with no batch or identifier stops the run. A row with nothing in it isn't a ballot.
+- Corrections have no order, and identical ones count once. A ballot is held as entered if a reviewer
+  holds it, if one box is both marked and erased, if it's given two layouts, if `invalid` comes with
+  any other correction, or if a correction is outside the grid or erases an empty box.
+- A correction for an unknown ballot, or with a cell that its action doesn't use, stops the run.
+- Ballots that the manifest counts but nobody entered are held. They're in the reconciliation's
+  `held_as_missing` column, and in no other file. A batch with more entered than received, or that
+  the manifest doesn't list, stops the run.
+- A rank whose marks the rules discarded isn't a skipped rank, but one that a reviewer emptied is.
+  Empty ranks at the end aren't skipped.
+- The contest's rule that voids or holds a ballot is the only one of them that counts it in rules.csv.
+  Marks below a `stop` are put down to the rule that stopped.
+- Where the rules have no order and every order agrees, marks are put down to withdrawals first, then
+  to repeated names, and then to ties.
+- A layout may leave out only withdrawn candidates. Candidates' names must differ by more than case.
+- Rankings are sorted by count, and then by the contest's list of candidates. The BLT file is for one
+  seat, and has `'` for any `"` in a name.
+- The reports are written for spreadsheets: they start with a byte-order mark, and a cell that could
+  run as a formula gets a leading `'`. The rankings have neither.
+- The result files can be read only by the user who ran the command.
