@@ -1,7 +1,7 @@
 // The folder of results, and what goes in each of its files.
 import file_trees
 import system
-import ./contest { Contest }
+import ./contest { Candidate, Contest }
 import ./rankings { Group }
 import ./reconciliation { Reconciliation }
 import ./reports
@@ -10,10 +10,24 @@ import ./settling { Decision }
 fn exported_groups(decisions: [Decision]) -> List<Group> {
   claim result.sum(each => each.ballots)
     == decisions.count(each => each.verdict.outcome == :exported)
+  claim every group in result {
+    group.ballots == decisions.count(
+      each => each.verdict.outcome == :exported and each.ranking == group.ranking
+    )
+  }
 
-  rankings.group(decisions.filter_map(decision => {
-    if decision.verdict.outcome is :exported { some(decision.ranking) } else { none }
-  }))
+  var exported = List<List<Candidate>>()
+  for at, decision in decisions {
+    invariant every ranking: List<Candidate> {
+      exported.count_of(ranking) == decisions[..at].count(
+        each => each.verdict.outcome == :exported and each.ranking == ranking
+      )
+    }
+
+    if decision.verdict.outcome is :exported { exported.push(decision.ranking) }
+  }
+
+  rankings.group(exported)
 }
 
 // The folder appears whole or not at all, and never replaces one that has anything in it.

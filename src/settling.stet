@@ -99,11 +99,31 @@ fn settle(contest: Contest, ballot: Ballot, changes: [Correction], is_duplicate:
   Decision { ballot, layout, marks_entered: marks.size, marks_added, verdict: found, ranking }
 }
 
-pub fn settle_all(contest: Contest, ballots: [Ballot], reviewed: Corrections) -> List<Decision> {
-  claim result.size == ballots.size and every i, ballot in ballots { result[i].ballot == ballot }
+fn count_ids(ballots: [Ballot]) -> Map<Text, Int> {
+  claim every ballot in ballots {
+    result.get(ballot.id) == ballots.count(other => other.id == ballot.id)
+  }
 
   var copies = Map<Text, Int>()
-  for ballot in ballots { copies.increment(ballot.id) }
+  for at, ballot in ballots {
+    invariant every seen in ballots[..at] { copies.has(seen.id) }
+    invariant every id: Text {
+      (copies.get(id) else 0) == ballots[..at].count(other => other.id == id)
+    }
 
+    copies.increment(ballot.id)
+  }
+
+  copies
+}
+
+pub fn settle_all(contest: Contest, ballots: [Ballot], reviewed: Corrections) -> List<Decision> {
+  claim result.size == ballots.size
+  claim every i, ballot in ballots {
+    is_duplicate = ballots.count(other => other.id == ballot.id) > 1
+    result[i] == settle(contest, ballot, reviewed.of(ballot.id), is_duplicate)
+  }
+
+  copies = count_ids(ballots)
   ballots.map(ballot => settle(contest, ballot, reviewed.of(ballot.id), copies[ballot.id] > 1))
 }
