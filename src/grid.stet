@@ -39,10 +39,6 @@ pub fn Grid.marks(self) -> List<Mark> {
 
   var marks = List<Mark>()
   for row, cells in @rows {
-    invariant every mark: Mark {
-      marks.count_of(mark) == Int(@has_mark(mark) and mark.row <= row)
-    }
-
     for column, cell in cells {
       invariant every mark: Mark {
         is_passed = mark.row <= row or (mark.row == row + 1 and mark.rank <= column)

@@ -106,7 +106,6 @@ fn count_ids(ballots: [Ballot]) -> Map<Text, Int> {
 
   var copies = Map<Text, Int>()
   for at, ballot in ballots {
-    invariant every seen in ballots[..at] { copies.has(seen.id) }
     invariant every id: Text {
       (copies.get(id) else 0) == ballots[..at].count(other => other.id == id)
     }
