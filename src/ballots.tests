@@ -18,3 +18,9 @@ test "a file is refused if its ballots can't be told apart" {
   expect parse("{header},1,A,x\n") fails BadInput { message: "line 2: batch is empty" }
   expect parse(each("{header}north,1,A\n", "{header}north,1,A,\"x\n")) fails BadInput { .. }
 }
+
+test "a file is refused if two columns could be the grid" {
+  expect parse("batch,ballot,layout,grid,{each("grid", " Grid")}\nnorth,1,A,x,.\n") fails BadInput {
+    message: "two columns have the same name, on line 1",
+  }
+}

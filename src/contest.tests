@@ -1,3 +1,5 @@
+import ./input { BadInput }
+import ./reading { Fault }
 import ./samples { contest_json }
 
 fn refusal(before: Str, after: Str) -> Text {
@@ -33,4 +35,22 @@ test "mistakes in the rules are refused" {
   expect refusal(`"tie"`, `"ties"`).contains("ties isn't allowed here")
   expect refusal(`"tie": "stop"`, `"tie": "first"`).contains("rules.tie")
   expect refusal(`"tie": "stop"`, `"order": ["tie", "tie", "withdrawal"]`).contains("once each")
+}
+
+test "a rule or a layout that's given twice is refused, since either could be meant" {
+  expect refusal(`"tie": "stop"`, `"tie": "stop", "tie": "skip"`).contains("appears twice")
+  expect refusal(`"B":`, `"A":`).contains("appears twice")
+}
+
+test "a contest needs a layout" {
+  expect parse(`{"title": "T", "candidates": ["Ann"], "layouts": {}}`) fails BadInput {
+    message: "there are no layouts",
+  }
+}
+
+test "a rule that the file leaves out has no default" {
+  rules = each("", `, "rules": {}`, `, "rules": {"tie": null}`)
+  start = `{"title": "T", "candidates": ["Ann"], "layouts": {"A": {"ranks": 1, "rows": ["Ann"]}}`
+  found = parse(start + rules + "}").rules
+  expect found.order is none and Fault.all.all(fault => found.action(fault) is none)
 }

@@ -77,6 +77,31 @@ test "the table shows how many ballots each rule affected" with scenarios {
   })
 }
 
+test "a contest with no rules exports only its clean ballots" with scenarios {
+  with_tool(() => {
+    write_file("bare.json", contest_json.cut_text(`"tie"`).0 + "}}")
+    expect run_command("bare.json paper.csv --out out").exit_code == 1
+    expect lines_of("out/rules.csv")[1..6].map(line => line.cut_last(',').0) == [
+      "tie,not supplied,2,0,0,0,2,0",
+      "skipped_rank,not supplied,1,0,0,0,1,0",
+      "two_skipped_ranks,as skipped_rank,0,0,0,0,0,0",
+      "repeated_name,not supplied,1,0,0,0,1,0",
+      "withdrawal,not supplied,2,0,0,0,2,0",
+    ]
+    expect lines_of("out/reconciliation.csv").last() == "all batches,11,3,1,0,7,0,26,0,8,0,18"
+  })
+}
+
+test "a discarded mark is listed even if nothing says whose it was" with scenarios {
+  with_tool(() => {
+    write_file("torn.csv", "batch,ballot,layout,grid\nb,1,Z,x\nb,2,web,./././x\n")
+    write_file("void.csv", "ballot,action\n1,invalid\n2,invalid\n")
+    _ = run_command("contest.json torn.csv --corrections void.csv --out out")
+    expect lines_of("out/private/discards.csv")[1..]
+      == ["b,1,1,1,,reviewer_invalid", "b,2,4,1,,reviewer_invalid"]
+  })
+}
+
 test "only the private files name ballots, and they list every discarded mark" with scenarios {
   with_tool(() => {
     _ = run_command("contest.json paper.csv --out out")

@@ -164,3 +164,14 @@ test "lenient rules match the model" {
     withdrawal: each(Action.skip, Action.stop),
   })
 }
+
+test "lenient rules match the model in each supplied order" {
+  compare_with_model(Rules {
+    tie: each(Action.skip, Action.stop),
+    skipped_rank: :skip,
+    two_skipped_ranks: :stop,
+    repeated_name: :skip,
+    withdrawal: :skip,
+    order: each(every_order),
+  })
+}
