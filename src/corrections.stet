@@ -85,8 +85,25 @@ fn Correction.fits(self, grid: Grid) -> Bool {
   }
 }
 
+// The reviewers don't hold the ballot or contradict each other, and their corrections fit the grid.
+pub spec fn can_apply(grid: Grid, changes: [Correction]) -> Bool {
+  every change in changes {
+    match change {
+      :mark(place) => grid.cell(place) is not none and not changes.has(:erase(place))
+      :erase(place) => grid.has_mark(place)
+      :layout(name) => every other in changes {
+        if other is :layout(given) { given == name }
+      }
+      :invalid => every other in changes { other is :invalid }
+      :hold => false
+    }
+  }
+}
+
 // Says why a ballot is held as it was entered, with none of its corrections applied.
 pub fn reason_to_hold(grid: Grid, changes: [Correction]) -> Reason? {
+  claim (result is none) == can_apply(grid, changes)
+
   if changes.has(:hold) { return :reviewer_hold }
   if changes.any(one => changes.any(other => one.contradicts(other))) {
     return :corrections_conflict
@@ -121,6 +138,9 @@ pub fn corrected_grid(entered: Grid, changes: [Correction]) -> Grid {
 }
 
 pub fn corrected_layout(entered: Str, changes: [Correction]) -> Text {
+  claim changes.has(:layout(result))
+    or (result == entered and every change in changes { change is not :layout(_) })
+
   for change in changes {
     if change is :layout(name) { return name }
   }

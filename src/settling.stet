@@ -75,6 +75,17 @@ fn settle(contest: Contest, ballot: Ballot, changes: [Correction], is_duplicate:
     if Grid.parse(ballot.grid).has_mark(mark) { result.verdict.times_listed(mark) == 1 }
   }
 
+  // A duplicate is held, and so is a ballot whose corrections can't be applied.
+  spec is_corrected = not is_duplicate and corrections.can_apply(Grid.parse(ballot.grid), changes)
+  claim is_corrected or result.verdict.outcome is :held
+
+  // The only other marks are those that reviewers added, and each of them is listed once too.
+  claim every mark: Mark {
+    if not Grid.parse(ballot.grid).has_mark(mark) {
+      result.verdict.times_listed(mark) == Int(is_corrected and changes.has(:mark(mark)))
+    }
+  }
+
   entered = Grid.parse(ballot.grid)
   if is_duplicate { return hold_as_entered(ballot, entered, :duplicate_id) }
   if corrections.reason_to_hold(entered, changes) is some(reason) {
