@@ -18,6 +18,7 @@ pub type Tally {
   pub readonly marks_held: Int = 0,
 }
   claim @received == @exported + @blank + @invalid + @held
+  claim @marks_entered + @marks_added == @marks_exported + @marks_discarded + @marks_held
 
 pub data Reconciliation { batches: Map<Text, Tally>, total: Tally }
 

@@ -6,14 +6,16 @@ import ./grid { Grid, Mark }
 import ./reading
 import ./verdict { Reason, Verdict }
 
-pub data Decision {
-  ballot: Ballot,
-  layout: Text,  // after corrections
-  marks_entered: Int,
-  marks_added: Int,  // by reviewers
-  verdict: Verdict,
-  ranking: List<Candidate>,  // empty unless the ballot is exported
+pub type Decision {
+  pub readonly ballot: Ballot,
+  pub readonly layout: Text,  // after corrections
+  pub readonly marks_entered: Int,
+  pub readonly marks_added: Int,  // by reviewers
+  pub readonly verdict: Verdict,
+  pub readonly ranking: List<Candidate>,  // empty unless the ballot is exported
 }
+  claim @marks_entered + @marks_added
+    == @verdict.ranked.size + @verdict.discards.size + @verdict.held.size
 
 spec fn printed_at(contest: Contest, layout_name: Str, row: Int) -> Candidate? {
   layout = try contest.layouts.get(layout_name)
@@ -71,6 +73,7 @@ fn settle(contest: Contest, ballot: Ballot, changes: [Correction], is_duplicate:
   }
 
   // Each mark that was entered is exported, discarded or held, exactly once.
+  claim result.marks_entered == Grid.parse(ballot.grid).marks().size
   claim every mark: Mark {
     if Grid.parse(ballot.grid).has_mark(mark) { result.verdict.times_listed(mark) == 1 }
   }
@@ -106,6 +109,7 @@ fn settle(contest: Contest, ballot: Ballot, changes: [Correction], is_duplicate:
   for change in changes { found.reasons.push_unique(change.reason()) }
 
   marks_added = grid.marks().count(mark => entered.cell(mark) == :empty)
+  proof found.sizes_add_up(marks + grid.marks().filter(mark => entered.cell(mark) == :empty))
   ranking = found.ranked.map(mark => contest.layouts[layout].candidate(mark.row))
   Decision { ballot, layout, marks_entered: marks.size, marks_added, verdict: found, ranking }
 }

@@ -43,6 +43,13 @@ pub spec fn Verdict.times_listed(self, mark: Mark) -> Int {
   @ranked.count_of(mark) + times_discarded(@discards, mark) + @held.count_of(mark)
 }
 
+pub proof fn Verdict.sizes_add_up(self, marks: [Mark]) {
+  require every mark: Mark { @times_listed(mark) == marks.count_of(mark) }
+  claim @ranked.size + @discards.size + @held.size == marks.size
+
+  permutation_size(@ranked + @discards.map(discard => discard.mark) + @held, marks)
+}
+
 pub fn hold(marks: [Mark], reason: Reason) -> Verdict {
   Verdict { outcome: :held, held: copy marks, reasons: [reason] }
 }
