@@ -18,9 +18,23 @@ pub type Tally {
   pub readonly marks_held: Int = 0,
 }
   claim @received == @exported + @blank + @invalid + @held
+  claim 0 <= @missing <= @received
   claim @marks_entered + @marks_added == @marks_exported + @marks_discarded + @marks_held
 
-pub data Reconciliation { batches: Map<Text, Tally>, total: Tally }
+pub type Reconciliation { pub readonly batches: Map<Text, Tally>, pub readonly total: Tally }
+  claim every column: Column {
+    @total.figure(column) == @batches.values().sum(tally => tally.figure(column))
+  }
+
+type Column =
+  | received
+  | ended(Outcome)
+  | missing
+  | marks_entered
+  | marks_added
+  | marks_exported
+  | marks_discarded
+  | marks_held
 
 spec fn Tally.count(self, outcome: Outcome) -> Int {
   match outcome {
@@ -31,7 +45,42 @@ spec fn Tally.count(self, outcome: Outcome) -> Int {
   }
 }
 
+spec fn Tally.figure(self, column: Column) -> Int {
+  match column {
+    :received => @received
+    :ended(outcome) => @count(outcome)
+    :missing => @missing
+    :marks_entered => @marks_entered
+    :marks_added => @marks_added
+    :marks_exported => @marks_exported
+    :marks_discarded => @marks_discarded
+    :marks_held => @marks_held
+  }
+}
+
+// What one ballot adds to a column.
+spec fn share(decision: Decision, column: Column) -> Int {
+  match column {
+    :received => 1
+    :ended(outcome) => Int(decision.verdict.outcome == outcome)
+    :missing => 0
+    :marks_entered => decision.marks_entered
+    :marks_added => decision.marks_added
+    :marks_exported => decision.verdict.ranked.size
+    :marks_discarded => decision.verdict.discards.size
+    :marks_held => decision.verdict.held.size
+  }
+}
+
+spec fn batch_figure(decisions: [Decision], batch: Str, column: Column) -> Int {
+  decisions.sum(each => if each.ballot.batch == batch { share(each, column) } else { 0 })
+}
+
 fn Tally.add(edit self, decision: Decision) {
+  claim every column: Column {
+    @figure(column) == (old self).figure(column) + share(decision, column)
+  }
+
   @received += 1
   match decision.verdict.outcome {
     :exported => @exported += 1
@@ -58,8 +107,30 @@ pub fn reconcile(decisions: [Decision]) -> Reconciliation {
     tally.received == decisions.count(each => each.ballot.batch == batch)
   }
 
+  // Each of a batch's figures comes from that batch's own ballots.
+  claim every batch, tally in result.batches {
+    every column: Column {
+      tally.figure(column) == batch_figure(decisions, batch, column)
+    }
+  }
+
   var batches = Map<Text, Tally>(), total = Tally {}
-  for decision in decisions {
+  for at, decision in decisions {
+    invariant every done in decisions[..at] { batches.has(done.ballot.batch) }
+    invariant every batch, tally in batches {
+      every column: Column {
+        tally.figure(column) == batch_figure(decisions[..at], batch, column)
+      }
+    }
+
+    invariant every batch, tally in batches {
+      tally.received == decisions[..at].count(each => each.ballot.batch == batch)
+    }
+
+    invariant every column: Column {
+      total.figure(column) == batches.values().sum(tally => tally.figure(column))
+    }
+
     batches.get_or_insert(decision.ballot.batch, Tally {}).add(decision)
     total.add(decision)
   }
@@ -67,7 +138,16 @@ pub fn reconcile(decisions: [Decision]) -> Reconciliation {
   Reconciliation { batches, total }
 }
 
+// What some missing ballots add to a column.
+spec fn missing_share(count: Int, column: Column) -> Int {
+  if column is :received | :ended(:held) | :missing { count } else { 0 }
+}
+
 fn Tally.hold_missing(edit self, count: Size) {
+  claim every column: Column {
+    @figure(column) == (old self).figure(column) + missing_share(count, column)
+  }
+
   @received += count
   @held += count
   @missing += count
@@ -81,6 +161,20 @@ pub fn with_manifest(entered: Reconciliation, manifest: Manifest) -> Reconciliat
   }
 
   claim if succeeds { result.total.exported == entered.total.exported }
+  claim succeeds == every batch, tally in entered.batches {
+    manifest.received.get(batch) is some(received) and tally.received <= received
+  }
+
+  // Each batch keeps its figures, apart from the missing ballots, and no batch is made up.
+  claim if succeeds {
+    every batch, tally in result.batches {
+      had = entered.batches.get(batch) else Tally {}
+      manifest.received.has(batch) and every column: Column {
+        tally.figure(column)
+          == had.figure(column) + missing_share(tally.received - had.received, column)
+      }
+    }
+  }
 
   for batch, _ in entered.batches {
     if not manifest.received.has(batch) { fail bad_input("batch \"{batch}\" isn't listed") }
@@ -88,6 +182,17 @@ pub fn with_manifest(entered: Reconciliation, manifest: Manifest) -> Reconciliat
 
   var batches = Map<Text, Tally>(), total = entered.total
   for batch, received in manifest.received {
+    invariant every name: Text {
+      batches.has(name) == (manifest.received.has(name) and not _rest.has(name))
+    }
+
+    invariant every column: Column {
+      total.figure(column)
+        == batches.values().sum(each => each.figure(column))
+          + entered.batches.entry_list()
+            .sum(entry => if batches.has(entry.key) { 0 } else { entry.value.figure(column) })
+    }
+
     var tally = entered.batches.get(batch) else Tally {}
     missing = Size.of(received - tally.received) else fail bad_input(
       "batch \"{batch}\" has {tally.received} entered, but only {received} received"
@@ -104,6 +209,17 @@ pub fn with_manifest(entered: Reconciliation, manifest: Manifest) -> Reconciliat
 pub data Effect { ballots: Tally, marks_discarded: Int }
 
 pub fn effect_of(reason: Reason, decisions: [Decision]) -> Effect {
+  claim every column: Column {
+    result.ballots.figure(column) == decisions.sum(each => if each.verdict.reasons.has(reason) {
+      share(each, column)
+    } else {
+      0
+    })
+  }
+
+  claim result.marks_discarded
+    == decisions.sum(each => each.verdict.discards.count(discard => discard.reason == reason))
+
   var ballots = Tally {}, marks_discarded = 0
   for decision in decisions {
     if decision.verdict.reasons.has(reason) { ballots.add(decision) }
