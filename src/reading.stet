@@ -1,5 +1,8 @@
 // Applies the contest's rules to one ballot's marks, from the first rank down.
+part proofs/reading
+
 import ./grid { Mark }
+import ./rulebook { Case, Turn }
 import ./verdict { Discard, Reason, Verdict }
 
 pub table Fault     | reason: Reason {
@@ -95,6 +98,10 @@ fn Reading.is_at_fault(self, mark: Mark, fault: Fault, withdrawn_rows: [Int]) ->
 
 fn Reading.discard(edit self, marks: [Mark], reason: Reason) {
   claim every mark: Mark { @times_listed(mark) == (old self).times_listed(mark) }
+  claim @follows_discard(old self, reason)
+  claim every mark: Mark {
+    @unread.has(mark) == ((old @unread).has(mark) and not marks.has(mark))
+  }
 
   @discards += verdict.discard_all(@unread.filter(mark => marks.has(mark)), reason)
   @unread.retain(mark => not marks.has(mark))
@@ -110,6 +117,9 @@ fn Reading.finish(take self) -> Verdict {
 }
 
 fn read_in_order(marks: [Mark], withdrawn_rows: [Int], rules: Rules, order: Order) -> Verdict {
+  spec case = Case { marks, withdrawn_rows, rules, order }
+  proved require rulebook.are_boxes(marks)
+  claim case.is_followed(result)
   claim is_faithful(result, marks, withdrawn_rows)
   claim every discard in result.discards { rules.allows_discard(discard.reason) }
 
@@ -126,6 +136,7 @@ fn read_in_order(marks: [Mark], withdrawn_rows: [Int], rules: Rules, order: Orde
 
     invariant every mark: Mark { reading.times_listed(mark) == marks.count_of(mark) }
     invariant every discard in reading.discards { rules.allows_discard(discard.reason) }
+    invariant reading.is_in_step(case, last_rank)
 
     rank = reading.unread[at].rank
     column = reading.unread.filter(mark => mark.rank == rank)
@@ -137,24 +148,36 @@ fn read_in_order(marks: [Mark], withdrawn_rows: [Int], rules: Rules, order: Orde
       )
     }
 
+    spec before = reading
+    proof before.finds_next(case, last_rank, before.unread[at], found)
+    spec above = last_rank
     last_rank = rank
 
     fault = found else {
       reading.ranked.push(reading.unread.remove(at))
+      proof before.keeps_mark(case, above, at, reading)
       continue
     }
 
+    spec turn = Turn { rank, fault }
+    proof if rulebook.supplied(rules, fault) != :skip { before.ends_here(case, above, turn) }
     match rules.action(fault) else :hold {
       :skip => {
         at_fault = column.filter(mark => reading.is_at_fault(mark, fault, withdrawn_rows))
         reading.discard(at_fault, fault.reason)
+        proof before.skips_fault(case, above, turn, reading)
       }
-      :stop => reading.discard(reading.unread, fault.reason)
+      :stop => {
+        reading.discard(reading.unread, fault.reason)
+        proof before.stops_here(case, above, turn, reading)
+        return reading.finish()
+      }
       :invalid => return verdict.invalidate(marks, fault.reason)
       :hold => return verdict.hold(marks, fault.reason)
     }
   }
 
+  proof reading.is_all_read(case, last_rank)
   reading.finish()
 }
 
@@ -175,6 +198,7 @@ fn ranked_rows(found: Verdict) -> List<Int> { found.ranked.map(mark => mark.row)
 
 // If the contest gives its rules no order, they settle a ballot only when every order agrees.
 pub fn apply_rules(marks: [Mark], withdrawn_rows: [Int], rules: Rules) -> Verdict {
+  proved require rulebook.are_boxes(marks)
   claim is_faithful(result, marks, withdrawn_rows)
   claim every discard in result.discards { rules.allows_discard(discard.reason) }
 
