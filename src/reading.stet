@@ -1,5 +1,5 @@
 // Applies the contest's rules to one ballot's marks, from the first rank down.
-part proofs/reading
+part proofs/orders, proofs/reading
 
 import ./grid { Mark }
 import ./rulebook { Case, Turn }
@@ -196,23 +196,67 @@ fn has_shared_rank(marks: [Mark]) -> Bool {
 
 fn ranked_rows(found: Verdict) -> List<Int> { found.ranked.map(mark => mark.row) }
 
+// One way that the rules can read the ballot: in their own order, or in any if they have none.
+spec fn is_reading(found: Verdict, marks: [Mark], withdrawn_rows: [Int], rules: Rules) -> Bool {
+  opaque
+
+  is_faithful(found, marks, withdrawn_rows) and any order: Order {
+    (rules.order is none or rules.order == order)
+      and Case { marks, withdrawn_rows, rules, order }.is_followed(found)
+  }
+}
+
+spec fn agree(one: Verdict, other: Verdict) -> Bool {
+  one.outcome == other.outcome
+    and one.ranked.map(mark => mark.row) == other.ranked.map(mark => mark.row)
+}
+
+spec fn depends_on_order(marks: [Mark], withdrawn_rows: [Int], rules: Rules) -> Bool {
+  any one: Verdict {
+    any other: Verdict {
+      is_reading(one, marks, withdrawn_rows, rules)
+        and is_reading(other, marks, withdrawn_rows, rules)
+        and not agree(one, other)
+    }
+  }
+}
+
 // If the contest gives its rules no order, they settle a ballot only when every order agrees.
+pub spec fn is_ruling(found: Verdict, marks: [Mark], withdrawn_rows: [Int], rules: Rules) -> Bool {
+  if depends_on_order(marks, withdrawn_rows, rules) {
+    found.outcome is :held and found.held == marks and found.reasons == [:order_of_rules]
+  } else {
+    is_reading(found, marks, withdrawn_rows, rules)
+  }
+}
+
 pub fn apply_rules(marks: [Mark], withdrawn_rows: [Int], rules: Rules) -> Verdict {
   proved require rulebook.are_boxes(marks)
   claim is_faithful(result, marks, withdrawn_rows)
   claim every discard in result.discards { rules.allows_discard(discard.reason) }
+  claim is_ruling(result, marks, withdrawn_rows, rules)
 
-  if rules.order is some(order) { return read_in_order(marks, withdrawn_rows, rules, order) }
+  first_order = rules.order else every_order[0]
+  first = read_in_order(marks, withdrawn_rows, rules, first_order)
+  spec case = Case { marks, withdrawn_rows, rules, order: first_order }
+  proof settles_its_order(case, first, first)
+  if rules.order is not none or not has_shared_rank(marks) {  // A lone mark has at most one fault.
+    proof needs_one_order(case, first)
+    return first
+  }
 
-  first = read_in_order(marks, withdrawn_rows, rules, every_order[0])
-  if not has_shared_rank(marks) { return first }  // A lone mark has at most one fault.
+  for at, order in every_order[1..] {
+    invariant every tried in 0..=at {
+      can_only_give(Case { ..case, order: every_order[tried] }, first)
+    }
 
-  for order in every_order[1..] {
     other = read_in_order(marks, withdrawn_rows, rules, order)
+    proof settles_its_order(Case { ..case, order }, other, first)
     if other.outcome != first.outcome or ranked_rows(other) != ranked_rows(first) {
       return verdict.hold(marks, :order_of_rules)
     }
   }
 
+  proof tried_every_order(case, first)
   first
 }

@@ -14,6 +14,12 @@ pub spec fn are_boxes(marks: [Mark]) -> Bool {
   every mark in marks { mark.rank >= 1 and marks.count_of(mark) == 1 }
 }
 
+pub spec fn has_no_tie(marks: [Mark]) -> Bool {
+  every mark in marks {
+    every other in marks { other.rank != mark.rank or other == mark }
+  }
+}
+
 pub spec fn supplied(rules: Rules, fault: Fault) -> Action? {
   match fault {
     :tie => rules.tie
