@@ -1,7 +1,8 @@
 // Applies the contest's rules to one ballot's marks, from the first rank down.
-part proofs/orders, proofs/reading
+part proofs/fairness, proofs/orders, proofs/reading
 
 import ./grid { Mark }
+import ./promises { Paper }
 import ./rulebook { Case, Turn }
 import ./verdict { Discard, Reason, Verdict }
 
@@ -191,6 +192,15 @@ const every_order: List<Order> = [
 ]
 
 fn has_shared_rank(marks: [Mark]) -> Bool {
+  claim result or rulebook.has_no_tie(marks)
+
+  prove every mark in marks {
+    marks.count(other => other.rank == mark.rank) > 1
+      or every other in marks { other.rank != mark.rank or other == mark }
+  } by {
+    shares_rank(marks, mark)
+  }
+
   marks.any(mark => marks.count(other => other.rank == mark.rank) > 1)
 }
 
@@ -223,8 +233,10 @@ spec fn depends_on_order(marks: [Mark], withdrawn_rows: [Int], rules: Rules) -> 
 
 // If the contest gives its rules no order, they settle a ballot only when every order agrees.
 pub spec fn is_ruling(found: Verdict, marks: [Mark], withdrawn_rows: [Int], rules: Rules) -> Bool {
+  opaque
+
   if depends_on_order(marks, withdrawn_rows, rules) {
-    found.outcome is :held and found.held == marks and found.reasons == [:order_of_rules]
+    found == Verdict { outcome: :held, held: marks, reasons: [:order_of_rules] }
   } else {
     is_reading(found, marks, withdrawn_rows, rules)
   }
@@ -259,4 +271,12 @@ pub fn apply_rules(marks: [Mark], withdrawn_rows: [Int], rules: Rules) -> Verdic
 
   proof tried_every_order(case, first)
   first
+}
+
+pub proof fn rulings_are_fair(paper: Paper, found: Verdict) {
+  require is_ruling(found, paper.marks, paper.withdrawn_rows, paper.rules)
+  claim paper.is_fair(found)
+  claim every discard in found.discards { paper.justifies(discard) }
+
+  ruling_keeps_promises(paper, found)
 }

@@ -98,17 +98,10 @@ proof fn lone_marks_ignore_order(case: Case, order: Order, found: Verdict) {
 
 proof fn needs_one_order(case: Case, found: Verdict) {
   require can_only_give(case, found)
-  require case.rules.order == case.order
-    or every mark in case.marks { case.marks.count(other => other.rank == mark.rank) <= 1 }
+  require case.rules.order == case.order or rulebook.has_no_tie(case.marks)
   claim not depends_on_order(case.marks, case.withdrawn_rows, case.rules)
 
   if case.rules.order == case.order { return }
-  prove every mark in case.marks {
-    every other in case.marks { other.rank != mark.rank or other == mark }
-  } by {
-    shares_rank(case.marks, mark)
-  }
-
   prove every order: Order {
     every other: Verdict {
       if is_faithful(other, case.marks, case.withdrawn_rows)
