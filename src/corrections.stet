@@ -128,6 +128,24 @@ pub fn corrected_grid(entered: Grid, changes: [Correction]) -> Grid {
     result.cell(place) == entered.cell(place).map(cell => corrected_cell(cell, place, changes))
   }
 
+  // Reviewers change only the boxes that they name, and an unclear box stays so until they do.
+  claim every place: Mark {
+    is_named = changes.has(:mark(place)) or changes.has(:erase(place))
+    if is_named {
+      result.cell(place) != :unclear
+    } else {
+      result.cell(place) == entered.cell(place)
+    }
+  }
+
+  claim if can_apply(entered, changes) {
+    every place: Mark {
+      result.has_mark(place)
+        == (changes.has(:mark(place))
+          or (entered.has_mark(place) and not changes.has(:erase(place))))
+    }
+  }
+
   rows = List.filled_by(entered.rows.size, row => {
     List.filled_by(entered.rows[row].size, column => {
       corrected_cell(entered.rows[row][column], Mark { row: row + 1, rank: column + 1 }, changes)

@@ -3,6 +3,7 @@ import ./ballots { Ballot }
 import ./contest { Candidate, Contest }
 import ./corrections { Correction, Corrections }
 import ./grid { Grid, Mark }
+import ./promises { Paper }
 import ./reading
 import ./verdict { Reason, Verdict }
 
@@ -22,6 +23,12 @@ spec fn printed_at(contest: Contest, layout_name: Str, row: Int) -> Candidate? {
   if 1 <= row <= layout.rows.size { layout.rows[row - 1] } else { none }
 }
 
+spec fn is_readable(contest: Contest, layout_name: Str, grid: Grid) -> Bool {
+  contest.layouts.get(layout_name) is some(layout)
+    and grid.rows.size == layout.rows.size
+    and every row in grid.rows { row.size == layout.ranks and not row.has(:unclear) }
+}
+
 fn judge(contest: Contest, layout_name: Str, grid: Grid) -> Verdict {
   claim reading.is_strict(result.ranked)
   claim (result.outcome is :exported) == (result.ranked.size > 0)
@@ -32,6 +39,12 @@ fn judge(contest: Contest, layout_name: Str, grid: Grid) -> Verdict {
   }
 
   claim every mark: Mark { result.times_listed(mark) == Int(grid.has_mark(mark)) }
+  claim if is_readable(contest, layout_name, grid) {
+    withdrawn_rows = contest.withdrawn_rows(contest.layouts[layout_name])
+    reading.is_ruling(result, grid.marks(), withdrawn_rows, contest.rules)
+  } else {
+    result.outcome is :held and result.discards.size == 0
+  }
 
   marks = grid.marks()
   layout = contest.layouts.get(layout_name) else return verdict.hold(marks, :unknown_layout)
@@ -89,6 +102,46 @@ fn settle(contest: Contest, ballot: Ballot, changes: [Correction], is_duplicate:
     }
   }
 
+  // A reviewer can void any ballot. Otherwise one that can't be read is held.
+  spec final_grid = corrections.corrected_grid(Grid.parse(ballot.grid), changes)
+  spec is_voided = is_corrected and changes.has(:invalid)
+  spec is_ruled = is_corrected and not is_voided and is_readable(contest, result.layout, final_grid)
+  claim if is_corrected {
+    result.layout == corrections.corrected_layout(ballot.layout, changes)
+  }
+
+  claim if is_voided {
+    result.verdict.outcome is :invalid
+  } else {
+    is_ruled or result.verdict.outcome is :held
+  }
+
+  // The contest's rules decide the rest.
+  spec paper = Paper {
+    marks: final_grid.marks(),
+    withdrawn_rows: contest.withdrawn_rows(contest.layouts[result.layout]),
+    rules: contest.rules,
+  }
+
+  claim if is_ruled {
+    paper.is_fair(result.verdict) and any ruling: Verdict {
+      reading.is_ruling(ruling, paper.marks, paper.withdrawn_rows, paper.rules)
+        and ruling.outcome == result.verdict.outcome
+        and ruling.ranked == result.verdict.ranked
+        and ruling.held == result.verdict.held
+        and ruling.discards.is_prefix_of(result.verdict.discards)
+    }
+  }
+
+  // Only a reviewer or a supplied rule discards a mark, and the reason is true of it.
+  claim every discard in result.verdict.discards {
+    match discard.reason {
+      :reviewer_erase => is_corrected and changes.has(:erase(discard.mark))
+      :reviewer_invalid => is_voided
+      else => is_ruled and paper.justifies(discard)
+    }
+  }
+
   entered = Grid.parse(ballot.grid)
   if is_duplicate { return hold_as_entered(ballot, entered, :duplicate_id) }
   if corrections.reason_to_hold(entered, changes) is some(reason) {
@@ -101,6 +154,14 @@ fn settle(contest: Contest, ballot: Ballot, changes: [Correction], is_duplicate:
     verdict.invalidate(grid.marks(), :reviewer_invalid)
   } else {
     judge(contest, layout, grid)
+  }
+
+  proof if not changes.has(:invalid) and is_readable(contest, layout, grid) {
+    withdrawn_rows = contest.withdrawn_rows(contest.layouts[layout])
+    reading.rulings_are_fair(
+      Paper { marks: grid.marks(), withdrawn_rows, rules: contest.rules },
+      found,
+    )
   }
 
   marks = entered.marks()
