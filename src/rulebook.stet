@@ -2,7 +2,7 @@
 // by itself, where reading.stet works through the ballot, and the two mustn't share any logic.
 import ./grid { Mark }
 import ./reading { Action, Fault, Order, Rules }
-import ./verdict { Discard, Verdict }
+import ./verdict { Discard, Reason, Verdict }
 
 pub data Case { marks: List<Mark>, withdrawn_rows: List<Int>, rules: Rules, order: Order }
 
@@ -142,11 +142,23 @@ pub spec fn Case.sorts_marks(self, ranked: [Mark], discards: [Discard], end: Tur
   }
 }
 
+// The table of rules counts a ballot under each rule that it met, and under no other.
+pub spec fn Case.names_rules(self, reasons: [Reason], end: Turn?) -> Bool {
+  every fault: Fault {
+    is_met = end?.fault == fault or any mark in @marks {
+      @has_fault(mark, fault) and @is_reached(Turn { rank: mark.rank, fault }, end)
+    }
+
+    reasons.has(fault.reason) == is_met
+  }
+}
+
 pub spec fn Case.is_read_to(self, found: Verdict, end: Turn?) -> Bool {
   found.outcome is not :held
     and (found.outcome is :blank) == (@marks.size == 0)
     and found.held.size == 0
     and @sorts_marks(found.ranked, found.discards, end)
+    and @names_rules(found.reasons, end)
 }
 
 pub spec fn Case.is_result_of(self, found: Verdict, end: Turn?) -> Bool {

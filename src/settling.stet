@@ -4,7 +4,7 @@ import ./contest { Candidate, Contest }
 import ./corrections { Correction, Corrections }
 import ./grid { Grid, Mark }
 import ./promises { Paper }
-import ./reading
+import ./reading { Fault }
 import ./verdict { Reason, Verdict }
 
 pub type Decision {
@@ -130,6 +130,9 @@ fn settle(contest: Contest, ballot: Ballot, changes: [Correction], is_duplicate:
         and ruling.ranked == result.verdict.ranked
         and ruling.held == result.verdict.held
         and ruling.discards.is_prefix_of(result.verdict.discards)
+        and every fault: Fault {
+          ruling.reasons.has(fault.reason) == result.verdict.reasons.has(fault.reason)
+        }
     }
   }
 

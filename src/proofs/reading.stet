@@ -15,6 +15,12 @@ spec fn Reading.is_in_step(self, case: Case, last_rank: Int) -> Bool {
         rulebook.supplied(case.rules, gap) == :skip
       }
     })
+    and (every fault: Fault {
+      @reasons.has(fault.reason) == any mark in case.marks {
+        (mark.rank <= last_rank and rulebook.gap_above(case.marks, case.rules, mark.rank) == fault)
+          or (not @unread.has(mark) and case.fault(mark) == fault)
+      }
+    })
     and (every done in @ranked {
       done.rank <= last_rank
         and case.fault(done) is none
@@ -170,10 +176,14 @@ proof fn Reading.finds_next(self, case: Case, last_rank: Int, top: Mark, found: 
 }
 
 spec fn Reading.follows_discard(self, before: Reading, reason: Reason) -> Bool {
-  @ranked == before.ranked and every done in @discards {
-    before.discards.has(done)
-      or (done.reason == reason and before.unread.has(done.mark) and not @unread.has(done.mark))
-  }
+  @ranked == before.ranked
+    and (every other: Reason {
+      @reasons.has(other) == (other == reason or before.reasons.has(other))
+    })
+    and every done in @discards {
+      before.discards.has(done)
+        or (done.reason == reason and before.unread.has(done.mark) and not @unread.has(done.mark))
+    }
 }
 
 proof fn Reading.keeps_mark(self, case: Case, last_rank: Int, at: Int, after: Reading) {
@@ -182,7 +192,8 @@ proof fn Reading.keeps_mark(self, case: Case, last_rank: Int, at: Int, after: Re
     @is_next(case, last_rank, @unread[at].rank, none)
   require after.unread == @unread.without(at),
     after.ranked == @ranked + [@unread[at]],
-    after.discards == @discards
+    after.discards == @discards,
+    after.reasons == @reasons
   claim after.is_in_step(case, @unread[at].rank)
 
   @lists_each_mark(case.marks)
@@ -215,12 +226,16 @@ proof fn Reading.ends_here(self, case: Case, last_rank: Int, turn: Turn) {
 proof fn Reading.stops_here(self, case: Case, last_rank: Int, turn: Turn, after: Reading) {
   require @is_in_step(case, last_rank), @is_next(case, last_rank, turn.rank, turn.fault)
   require after.follows_discard(self, turn.fault.reason)
-  claim case.sorts_marks(after.ranked, after.discards, turn)
+  claim case.sorts_marks(after.ranked, after.discards, turn), case.names_rules(after.reasons, turn)
+
+  @lists_each_mark(case.marks)
 }
 
 proof fn Reading.is_all_read(self, case: Case, last_rank: Int) {
   require @is_in_step(case, last_rank), @unread.size == 0
-  claim case.ends_at(none), case.sorts_marks(@ranked, @discards, none)
+  claim case.ends_at(none),
+    case.sorts_marks(@ranked, @discards, none),
+    case.names_rules(@reasons, none)
 
   @lists_each_mark(case.marks)
 }
