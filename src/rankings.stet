@@ -35,20 +35,51 @@ pub fn group(rankings: [List<Candidate>]) -> List<Group> {
   groups.sorted_by(each => (-each.ballots, each.ranking.map(candidate => Int(candidate))))
 }
 
-pub fn to_csv(contest: Contest, groups: [Group]) -> Text {
-  standing = contest.names.size - contest.withdrawn.size
-  var out = csv.Writer.for_programs(',', line_ending: :lf)
-  out.write_cell("ballots")
-  for choice in 1..=standing { out.write_cell("choice_{choice}") }
-  out.end_row()
+// The row has the group's count, then its candidates' names in order, and then only empty cells.
+spec fn is_csv_row(cells: [Text], contest: Contest, each: Group) -> Bool {
+  cells.size > each.ranking.size
+    and parsed_int(cells[0]) == each.ballots
+    and (every at, candidate in each.ranking { contest.names.get(Int(candidate)) == cells[at + 1] })
+    and every at in each.ranking.size + 1..cells.size { cells[at] == "" }
+}
 
-  for each in groups {
-    out.write_cell("{each.ballots}")
-    for candidate in each.ranking { out.write_cell(contest.name(candidate)) }
-    for _ in each.ranking.size..standing { out.write_cell("") }
-    out.end_row()
+fn csv_row(contest: Contest, each: Group, choices: Int) -> List<Text> {
+  claim is_csv_row(result, contest, each)
+
+  var cells: List<Text> = ["{each.ballots}"]
+  for candidate in each.ranking { cells.push(contest.name(candidate)) }
+  for _ in each.ranking.size..choices { cells.push("") }
+  cells
+}
+
+pub fn to_csv(contest: Contest, groups: [Group]) -> Text {
+  // A CSV reader finds a header, and then one row for each group, whatever is in the names.
+  claim csv.rows(result, ',').size == groups.size + 1
+  claim every at, each in groups { is_csv_row(csv.rows(result, ',')[at + 1], contest, each) }
+
+  standing = contest.names.size - contest.withdrawn.size
+  var header: List<Text> = ["ballots"]
+  for choice in 1..=standing { header.push("choice_{choice}") }
+
+  var out = csv.Writer.for_programs(',', line_ending: :lf)
+  out.write_row(header)
+  spec var table: List<List<Text>> = [header]
+  proof csv.written_table_grows(out.pending_text(), "", table, 0, out)
+
+  for at, each in groups {
+    invariant table.size == at + 1 and csv.has_valid_row_sizes(table)
+    invariant every done in 0..at { is_csv_row(table[done + 1], contest, groups[done]) }
+    invariant csv.is_written_table(out.pending_text(), table, ',', false)
+    invariant not out.escapes_formulas() and out.separator_byte() == ','
+
+    cells = csv_row(contest, each, standing)
+    spec before = out.pending_text()
+    out.write_row(cells)
+    spec table += [cells]
+    proof csv.written_table_grows(out.pending_text(), before, table, at + 1, out)
   }
 
+  proof csv.written_table_reads_back(out.pending_text(), table, ',', false)
   out.take_text()
 }
 
