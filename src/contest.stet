@@ -14,14 +14,14 @@ pub data Layout { ranks: Int, rows: List<Candidate> }
   }
 
 pub data Contest {
-  title: Text,
-  names: List<Text>,
+  title: Name,
+  names: List<Name>,
   withdrawn: List<Candidate>,
   layouts: Map<Text, Layout>,
   rules: Rules,
 }
 
-type Name = Text
+pub type Name = Text
   where not unicode.trim(it).is_empty()
       and unicode.trim(it) == it
       and not it.bytes.any(b => b < ' '), "must be one line of text, with no space at either end"

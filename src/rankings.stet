@@ -1,7 +1,7 @@
 // The grouped rankings for the counting program. This module is never given a ballot, so it has no
 // identifier to leak.
 import csv
-import ./contest { Candidate, Contest }
+import ./contest { Candidate, Contest, Name }
 
 pub data Group { ranking: List<Candidate>, ballots: Int }
 
@@ -83,23 +83,72 @@ pub fn to_csv(contest: Contest, groups: [Group]) -> Text {
   out.take_text()
 }
 
+spec fn has_numbers(line: [u8], numbers: [Int]) -> Bool {
+  words = line.parts(' ')
+  words.size == numbers.size and every at, number in numbers { parsed_int(words[at]) == number }
+}
+
+proof fn joined_splits_back(pieces: [Text], separator: Str) {
+  require pieces.size > 0,
+    separator.size == 1,
+    every piece in pieces { not piece.bytes.has(separator[0]) }
+  claim pieces.join(separator).parts(separator[0]).size == pieces.size
+  claim every at, piece in pieces { pieces.join(separator).parts(separator[0])[at] == piece }
+
+  last = pieces.size - 1
+  parts_join(pieces[..last].join(separator), separator[0], pieces[last])
+  if last > 0 { joined_splits_back(pieces[..last], separator) }
+}
+
+fn number_line(numbers: [Int]) -> Text {
+  proved require numbers.size > 0
+  claim has_numbers(result, numbers) and not result.bytes.has('\n')
+
+  words = numbers.map(number => "{number}")
+  proof joined_splits_back(words, " ")
+  words.join(" ")
+}
+
+fn blt_numbers(each: Group) -> List<Int> {
+  [each.ballots] + each.ranking.map(candidate => Int(candidate) + 1) + [0]
+}
+
 // BLT has no way to escape a double quote.
-fn blt_name(name: Str) -> Text { "\"{name.replace("\"", "'")}\"\n" }
+fn blt_name(name: Name) -> Text {
+  claim result.size >= 2 and result[0] == '"' and result[result.size - 1] == '"'
+  claim not result.bytes[1..result.size - 1].has('"') and not result.bytes.has('\n')
+  claim name.bytes.has('"') or result.bytes[1..result.size - 1] == name
+
+  "\"{name.replace("\"", "'")}\""
+}
 
 // BLT numbers the candidates from 1. A leadership contest fills one seat.
 pub fn to_blt(contest: Contest, groups: [Group]) -> Text {
-  var out = "{contest.names.size} 1\n"
+  spec written = result.parts('\n')
+  spec first = if contest.withdrawn.size == 0 { 1 } else { 2 }
+  spec end = first + groups.size
+  claim written.size == end + contest.names.size + 3
+  claim has_numbers(written[0], [contest.names.size, 1])
+  claim first == 1 or has_numbers(written[1], contest.withdrawn.map(each => -(Int(each) + 1)))
+  claim every at, each in groups {
+    has_numbers(
+      written[first + at],
+      [each.ballots] + each.ranking.map(candidate => Int(candidate) + 1) + [0],
+    )
+  }
+
+  claim written[end] == "0"
+  claim every at, name in contest.names { written[end + 1 + at] == blt_name(name) }
+
+  var lines: List<Text> = [number_line([contest.names.size, 1])]
   if not contest.withdrawn.is_empty() {
-    out.add(contest.withdrawn.map(candidate => "-{Int(candidate) + 1}").join(" ") + "\n")
+    lines.push(number_line(contest.withdrawn.map(candidate => -(Int(candidate) + 1))))
   }
 
-  for each in groups {
-    out.add("{each.ballots}")
-    for candidate in each.ranking { out.add(" {Int(candidate) + 1}") }
-    out.add(" 0\n")
-  }
-
-  out.add("0\n")
-  for name in contest.names { out.add(blt_name(name)) }
-  out + blt_name(contest.title)
+  lines += groups.map(each => number_line(blt_numbers(each)))
+  lines.push("0")
+  lines += contest.names.map(name => blt_name(name))
+  lines += [blt_name(contest.title), ""]
+  proof joined_splits_back(lines, "\n")
+  lines.join("\n")
 }
