@@ -7,6 +7,7 @@ pub data Group { ranking: List<Candidate>, ballots: Int }
 
 fn count_each(rankings: [List<Candidate>]) -> Map<List<Candidate>, Int> {
   claim result.values().sum() == rankings.size
+  claim every ranking in rankings { result.has(ranking) }
   claim every ranking, ballots in result { ballots == rankings.count_of(ranking) and ballots > 0 }
 
   var counts = Map<List<Candidate>, Int>()
@@ -25,14 +26,67 @@ fn count_each(rankings: [List<Candidate>]) -> Map<List<Candidate>, Int> {
 
 // The commonest ranking comes first. Equal counts go by the contest's list of candidates, so that
 // the order says nothing about which ballot came first.
+spec fn goes_before(one: Group, other: Group) -> Bool {
+  one.ballots > other.ballots
+    or (one.ballots == other.ballots
+      and one.ranking.map(candidate => Int(candidate))
+        < other.ranking.map(candidate => Int(candidate)))
+}
+
+proof fn groups_never_tie(one: Group, other: Group) {
+  require one.ranking != other.ranking
+  claim goes_before(one, other) != goes_before(other, one)
+
+  prove one.ranking.map(candidate => Int(candidate))
+    != other.ranking.map(candidate => Int(candidate))
+}
+
+fn in_order(groups: [Group]) -> List<Group> {
+  proved require groups.all_distinct(each => each.ranking)
+  claim is_permutation(result, groups) and result.strictly_sorted(goes_before)
+
+  sorted = groups.sorted_by(each => (-each.ballots, each.ranking.map(candidate => Int(candidate))))
+  prove sorted.all_distinct(each => each.ranking)
+  prove every j in 1..sorted.size { not goes_before(sorted[j], sorted[j - 1]) }
+  prove every j in 0..sorted.size {
+    every i in 0..j { not goes_before(sorted[j], sorted[i]) }
+  }
+
+  prove every j in 0..sorted.size {
+    every i in 0..j {
+      goes_before(sorted[i], sorted[j]) != goes_before(sorted[j], sorted[i])
+    }
+  } by {
+    groups_never_tie(sorted[i], sorted[j])
+  }
+
+  sorted
+}
+
 pub fn group(rankings: [List<Candidate>]) -> List<Group> {
   claim result.sum(each => each.ballots) == rankings.size
   claim every each in result {
     each.ballots == rankings.count_of(each.ranking) and each.ballots > 0
   }
 
+  claim every ranking in rankings {
+    any each in result { each.ranking == ranking }
+  }
+
+  claim result.all_distinct(each => each.ranking)
+  claim result.strictly_sorted(goes_before)
+
   groups = count_each(rankings).map((ranking, ballots) => Group { ranking, ballots })
-  groups.sorted_by(each => (-each.ballots, each.ranking.map(candidate => Int(candidate))))
+  sorted = in_order(groups)
+  proof permutation_has_same_items(sorted, groups)
+  sorted
+}
+
+pub proof fn order_is_ignored(rankings: [List<Candidate>], shuffled: [List<Candidate>]) {
+  require is_permutation(rankings, shuffled)
+  claim group(rankings) == group(shuffled)
+
+  same_members_sorted(group(rankings), group(shuffled), goes_before)
 }
 
 // The row has the group's count, then its candidates' names in order, and then only empty cells.

@@ -16,8 +16,15 @@ fn exported_groups(decisions: [Decision]) -> List<Group> {
     )
   }
 
+  // Nothing about a ballot but its ranking reaches the groups.
+  claim result == rankings.group(
+    decisions.filter(each => each.verdict.outcome == :exported).map(each => each.ranking)
+  )
+
   var exported = List<List<Candidate>>()
   for at, decision in decisions {
+    invariant exported
+      == decisions[..at].filter(each => each.verdict.outcome == :exported).map(each => each.ranking)
     invariant every ranking: List<Candidate> {
       exported.count_of(ranking) == decisions[..at].count(
         each => each.verdict.outcome == :exported and each.ranking == ranking

@@ -178,6 +178,21 @@ fn settle(contest: Contest, ballot: Ballot, changes: [Correction], is_duplicate:
   Decision { ballot, layout, marks_entered: marks.size, marks_added, verdict: found, ranking }
 }
 
+// An identifier matters only for finding a ballot's corrections and its duplicates.
+pub proof fn labels_are_ignored(
+  contest: Contest,
+  ballot: Ballot,
+  renamed: Ballot,
+  changes: [Correction],
+  is_duplicate: Bool,
+) {
+  require renamed.layout == ballot.layout and renamed.grid == ballot.grid
+
+  spec one = settle(contest, ballot, changes, is_duplicate)
+  spec other = settle(contest, renamed, changes, is_duplicate)
+  claim one.verdict.outcome == other.verdict.outcome and one.ranking == other.ranking
+}
+
 fn count_ids(ballots: [Ballot]) -> Map<Text, Int> {
   claim every ballot in ballots {
     result.get(ballot.id) == ballots.count(other => other.id == ballot.id)
