@@ -54,6 +54,15 @@ fn report(exit: Exit, message: Str) -> u8 {
 }
 
 fn run(options: Options) -> u8 {
+  claim before results.save(_, _, saved, _) {
+    last settling.settle_all returned settled and identical(saved, settled)
+  }
+
+  // Exit code 0 says that the results were saved, and that no ballot is held.
+  claim if succeeds and result == 0 {
+    any results.save(_, _, _, counts) returned _ { counts.total.held == 0 }
+  }
+
   election = read_input(options.contest, text => contest.parse(text))
   var entered = List<Ballot>()
   for file in options.ballots { entered += read_input(file, text => ballots.parse(text)) }

@@ -18,7 +18,7 @@ pub type Tally {
   pub readonly marks_held: Int = 0,
 }
   claim @received == @exported + @blank + @invalid + @held
-  claim 0 <= @missing <= @received
+  claim @exported >= 0 and @blank >= 0 and @invalid >= 0 and 0 <= @missing <= @held
   claim @marks_entered + @marks_added == @marks_exported + @marks_discarded + @marks_held
 
 pub type Reconciliation { pub readonly batches: Map<Text, Tally>, pub readonly total: Tally }

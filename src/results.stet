@@ -37,19 +37,33 @@ fn exported_groups(decisions: [Decision]) -> List<Group> {
   rankings.group(exported)
 }
 
+fn add_text(edit tree: file_trees.TreeWriter, name: Str, text: Str) {
+  tree.add_file(name, add => add(text))
+}
+
 // The folder appears whole or not at all, and never replaces one that has anything in it.
 pub fn save(folder: Path, contest: Contest, decisions: [Decision], counts: Reconciliation) {
+  // The rankings count just the ballots that the reconciliation calls exported.
+  proved require counts.total.exported == decisions.count(each => each.verdict.outcome == :exported)
+  claim before add_text(_, name, text) {
+    match name {
+      "rankings.csv" => text == rankings.to_csv(contest, exported_groups(decisions))
+      "rankings.blt" => text == rankings.to_blt(contest, exported_groups(decisions))
+      else => true
+    }
+  }
+
   groups = exported_groups(decisions)
   options = system.TreeOptions { max_total_bytes: Size.largest(), allow_empty_target: true }
   file_trees.save_tree_with(folder, options, tree => {
-    tree.add_file("rankings.csv", add => add(rankings.to_csv(contest, groups)))
-    tree.add_file("rankings.blt", add => add(rankings.to_blt(contest, groups)))
-    tree.add_file("reconciliation.csv", add => add(reports.batches_csv(counts)))
-    tree.add_file("rules.csv", add => add(reports.rules_csv(contest.rules, decisions)))
+    add_text(edit tree, "rankings.csv", rankings.to_csv(contest, groups))
+    add_text(edit tree, "rankings.blt", rankings.to_blt(contest, groups))
+    add_text(edit tree, "reconciliation.csv", reports.batches_csv(counts))
+    add_text(edit tree, "rules.csv", reports.rules_csv(contest.rules, decisions))
 
     // Only these files name ballots, so the others can be shared.
     tree.add_folder("private")
-    tree.add_file("private/exceptions.csv", add => add(reports.exceptions_csv(decisions)))
-    tree.add_file("private/discards.csv", add => add(reports.discards_csv(contest, decisions)))
+    add_text(edit tree, "private/exceptions.csv", reports.exceptions_csv(decisions))
+    add_text(edit tree, "private/discards.csv", reports.discards_csv(contest, decisions))
   })
 }
