@@ -1,3 +1,4 @@
+import csv
 import ./input { BadInput }
 
 const header = "batch,ballot,layout,grid\n"
@@ -23,4 +24,22 @@ test "a file is refused if two columns could be the grid" {
   expect parse("batch,ballot,layout,grid,{each("grid", " Grid")}\nnorth,1,A,x,.\n") fails BadInput {
     message: "two columns have the same name, on line 1",
   }
+}
+
+type Odd = Int where 0 <= it < 6
+
+const odd_cells: List<Text> = ["1", "a,b", `"`, "two\nlines", "é", "x./.x"]
+
+test "no ballot is lost or changed, whatever its cells hold" (rows: List<[Odd; 4]>) {
+  var text: Text = header
+  for row in rows {
+    csv.add_exact_row(edit text, row.map(at => odd_cells[at]), ',')
+  }
+
+  expect parse(text) == rows.map(row => Ballot {
+    batch: odd_cells[row[0]],
+    id: odd_cells[row[1]],
+    layout: odd_cells[row[2]],
+    grid: odd_cells[row[3]],
+  })
 }

@@ -61,7 +61,14 @@ pub fn Contest.withdrawn_rows(self, layout: Layout) -> List<Int> {
 
 pub fn Layout.candidate(self, row: Int) -> Candidate { @rows[row - 1] }
 
+spec fn are_named(candidates: [Candidate], listed: [Text], names: [Text]) -> Bool {
+  candidates.size == listed.size
+    and every at, candidate in candidates { names.get(Int(candidate)) == listed[at] }
+}
+
 fn find_candidates(listed: [Text], names: [Text], place: Str) -> List<Candidate> {
+  claim if succeeds { are_named(result, listed, names) }
+
   var found = List<Candidate>()
   for name in listed {
     at = names.find(name) else fail bad_input("{place} has \"{name}\", who isn't a candidate")
@@ -73,6 +80,18 @@ fn find_candidates(listed: [Text], names: [Text], place: Str) -> List<Candidate>
 }
 
 pub fn parse(text: Str) -> Contest {
+  // The rules are the file's own, and each row stands for the candidate that the file prints there.
+  claim if succeeds {
+    json.decode_strict<ContestFile>(text) returns file
+      and result.rules == file.rules
+      and are_named(result.withdrawn, file.withdrawn, result.names)
+      and every label, layout in result.layouts {
+        file.layouts.get(label) is some(entry)
+          and layout.ranks == entry.ranks
+          and are_named(layout.rows, entry.rows, result.names)
+      }
+  }
+
   // A misspelled rule is refused, so that it isn't mistaken for a missing one.
   file = json.decode_strict<ContestFile>(text) catch e { fail bad_input("{e}") }
   if file.layouts.is_empty() { fail bad_input("there are no layouts") }

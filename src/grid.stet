@@ -16,6 +16,15 @@ table cell_for(symbol: Char) -> Cell {
 
 // Reads a grid such as ".x/x.", which ranks the second row first and the first row second.
 pub fn Grid.parse(text: Str) -> Grid {
+  claim result.rows.size == text.parts('/').size
+  claim every row, written in text.split('/').list() {
+    symbols = written.trim().char_list()
+    result.rows[row].size == symbols.size and every column, symbol in symbols {
+      cell = result.rows[row][column]
+      (cell is :marked) == (symbol is 'x' | 'X') and (cell is :empty) == (symbol == '.')
+    }
+  }
+
   Grid { rows: text.split('/').map(row => row.trim().char_list().map(cell_for)) }
 }
 
