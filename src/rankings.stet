@@ -36,9 +36,6 @@ spec fn goes_before(one: Group, other: Group) -> Bool {
 proof fn groups_never_tie(one: Group, other: Group) {
   require one.ranking != other.ranking
   claim goes_before(one, other) != goes_before(other, one)
-
-  prove one.ranking.map(candidate => Int(candidate))
-    != other.ranking.map(candidate => Int(candidate))
 }
 
 fn in_order(groups: [Group]) -> List<Group> {
@@ -77,9 +74,7 @@ pub fn group(rankings: [List<Candidate>]) -> List<Group> {
   claim result.strictly_sorted(goes_before)
 
   groups = count_each(rankings).map((ranking, ballots) => Group { ranking, ballots })
-  sorted = in_order(groups)
-  proof permutation_has_same_items(sorted, groups)
-  sorted
+  in_order(groups)
 }
 
 pub proof fn order_is_ignored(rankings: [List<Candidate>], shuffled: [List<Candidate>]) {
@@ -123,8 +118,9 @@ pub fn to_csv(contest: Contest, groups: [Group]) -> Text {
   for at, each in groups {
     invariant table.size == at + 1 and csv.has_valid_row_sizes(table)
     invariant every done in 0..at { is_csv_row(table[done + 1], contest, groups[done]) }
+
+    // The text so far reads back as `table`.
     invariant csv.is_written_table(out.pending_text(), table, ',', false)
-    invariant not out.escapes_formulas() and out.separator_byte() == ','
 
     cells = csv_row(contest, each, standing)
     spec before = out.pending_text()
@@ -150,7 +146,6 @@ proof fn joined_splits_back(pieces: [Text], separator: Str) {
   claim every at, piece in pieces { pieces.join(separator).parts(separator[0])[at] == piece }
 
   last = pieces.size - 1
-  parts_join(pieces[..last].join(separator), separator[0], pieces[last])
   if last > 0 { joined_splits_back(pieces[..last], separator) }
 }
 

@@ -194,13 +194,6 @@ const every_order: List<Order> = [
 fn has_shared_rank(marks: [Mark]) -> Bool {
   claim result or rulebook.has_no_tie(marks)
 
-  prove every mark in marks {
-    marks.count(other => other.rank == mark.rank) > 1
-      or every other in marks { other.rank != mark.rank or other == mark }
-  } by {
-    shares_rank(marks, mark)
-  }
-
   marks.any(mark => marks.count(other => other.rank == mark.rank) > 1)
 }
 

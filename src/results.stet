@@ -25,11 +25,6 @@ fn exported_groups(decisions: [Decision]) -> List<Group> {
   for at, decision in decisions {
     invariant exported
       == decisions[..at].filter(each => each.verdict.outcome == :exported).map(each => each.ranking)
-    invariant every ranking: List<Candidate> {
-      exported.count_of(ranking) == decisions[..at].count(
-        each => each.verdict.outcome == :exported and each.ranking == ranking
-      )
-    }
 
     if decision.verdict.outcome is :exported { exported.push(decision.ranking) }
   }

@@ -21,11 +21,6 @@ proof fn passes_gaps(paper: Paper, below: Mark, rank: Int) {
   if rank + 1 < below.rank { passes_gaps(paper, below, rank + 1) }
 }
 
-proof fn fault_shows(paper: Paper, order: Order, mark: Mark, fault: Fault) {
-  require in_order(paper, order).has_fault(mark, fault)
-  claim paper.shows(mark, fault.reason)
-}
-
 proof fn tie_needs_rule(case: Case, found: Verdict, end: Turn?, mark: Mark, other: Mark) {
   spec paper = Paper { marks: case.marks, withdrawn_rows: case.withdrawn_rows, rules: case.rules }
 
@@ -56,8 +51,6 @@ proof fn result_keeps_promises(case: Case, found: Verdict, end: Turn?) {
     every fault: Fault {
       if case.has_fault(mark, fault) { paper.shows(mark, fault.reason) }
     }
-  } by {
-    fault_shows(paper, case.order, mark, fault)
   }
 
   prove if paper.is_clean() {

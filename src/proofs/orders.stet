@@ -30,8 +30,6 @@ proof fn has_one_result(case: Case, one: Verdict, other: Verdict) {
   prove every end: Turn? {
     if case.is_read_to(one, end) and case.is_read_to(other, end) { one.ranked == other.ranked }
   } by {
-    ranks_the_rest(case, one, end)
-    ranks_the_rest(case, other, end)
     same_members_sorted(one.ranked, other.ranked, (a, b) => a.rank < b.rank)
   }
 }
@@ -114,11 +112,9 @@ proof fn needs_one_order(case: Case, found: Verdict) {
   }
 }
 
-proof fn is_listed(order: Order) { claim every_order.has(order) }
-
 proof fn tried_every_order(case: Case, found: Verdict) {
   require every order in every_order { can_only_give(Case { ..case, order }, found) }
   claim not depends_on_order(case.marks, case.withdrawn_rows, case.rules)
 
-  prove every order: Order { can_only_give(Case { ..case, order }, found) } by { is_listed(order) }
+  prove every order: Order { can_only_give(Case { ..case, order }, found) }
 }

@@ -72,7 +72,6 @@ proof fn Reading.sees_faults(self, case: Case, last_rank: Int, mark: Mark) {
     })
 
   @lists_each_mark(case.marks)
-  shares_rank(@unread, mark)
 }
 
 spec fn Reading.has_fault_at(self, rank: Int, fault: Fault, withdrawn_rows: [Int]) -> Bool {
