@@ -83,22 +83,58 @@ Only the files in `private/` name ballots. They can show how one was marked, so 
 reviewers.
 
 ## What's proved, and what's tested
-Proved, for any grids, rules and corrections, once they've been read:
-- Exported, blank, invalid and held ballots add up to those received in each batch, which is the
-  number entered, or the manifest's number.
-- Each group's count is the number of ballots with that ranking, and the counts add up to the
-  exported ballots.
-- No ballot's ranking has a candidate twice, or one who withdrew.
-- Each preference has a mark in that candidate's row, which was entered as clear or given by a
-  reviewer, and which no reviewer erased. Preferences keep the order of their ranks.
-- Each mark that was entered is exported, discarded or held, exactly once.
-- A rule that the contest didn't supply never discards a mark.
+### Proved
+These hold for any contest, grids and corrections. The proofs start once the JSON and CSV files have
+been parsed, and end at the text of the rankings and the figures for the reports. They don't rule
+out a panic or running out of memory.
 
-Only tested:
-- That the rules keep, discard and hold just what's described above. They're compared with a plain
-  model on every grid of three rows and four ranks, under generated rules.
-- Reading the files, matching corrections to ballots, and holding duplicates and conflicts.
-- The totals of marks, the table of rules, and the text of every output file.
-- That identifiers stay out of the rankings, which don't change if ballots are renamed or reordered.
-- That the results are whole or absent after a crash, a failing disk or two runs at once.
+**Each ballot**
+- A ballot is held if it shares an identifier, if a reviewer holds it, or if its corrections conflict
+  or don't fit. Unless a reviewer voids it, it's also held if it's left with an unknown layout, a
+  wrong shape or an unclear box. Otherwise the contest's rules decide.
+- The rules keep, discard, void and hold just what [src/rulebook.stet](src/rulebook.stet) says, which
+  puts the tables above exactly. So a ballot that needs a rule that's left out is held, even for a
+  skipped rank, and so is one whose outcome or ranking depends on an order that wasn't given.
+- A ballot that reaches the rules with no tie, skipped rank, repeated name or withdrawn candidate is
+  exported whole, or is blank. No preference passes a gap or wins a tie unless a rule says so.
+- Only a reviewer or a supplied rule discards a mark. That rule's fault is really on the ballot: at
+  the mark for `skip`, at or above it for `stop`, and anywhere for `invalid`.
+- No ranking has a candidate twice, or one who withdrew.
+- Each preference has a mark in the row where the layout prints that candidate, which was entered as
+  `x` or `X` or given by a reviewer, and which no reviewer erased. Preferences keep their ranks' order.
+- Each mark that was entered, or added by a correction that was applied, is exported, discarded or
+  held exactly once. No other mark is.
+
+**The figures**
+- In each batch and in the total, exported, blank, invalid and held ballots add up to those received,
+  and marks entered and added add up to those exported, discarded and held.
+- Each of a batch's figures counts that batch's own ballots, and the total is the sum of the batches.
+- A manifest changes nothing but to add the ballots that nobody entered, as received and held. Once
+  it's read, it's refused just if it leaves out an entered batch or has too few ballots for one.
+- The table of rules counts a ballot under each of the contest's five rules that it met, or under
+  just the one that voided or held it. One that's held for their order is under none of the five.
+- A run that reads the ballots exits with 0 only if the results were saved and count none as held.
+
+**The rankings**
+- Each exported ranking has one group, whose count is the number of ballots with that ranking. The
+  counts add up to the reconciliation's exported ballots.
+- Read back, `rankings.csv` and `rankings.blt` give each group's count and its candidates in order,
+  and no other group. The BLT file also gives the withdrawals, and the names in their numbers' order.
+- Both texts are made from the contest and the exported rankings alone, in whatever order those
+  come. An identifier affects a ballot's ranking only by finding its corrections and duplicates.
+
+### Checked at run time
+- No layout prints a candidate twice, each name is one line, and an `order` lists its three rules
+  once each. A contest that breaks one of these is refused, and the proofs rely on that.
+
+### Only tested
+- Parsing the files, gathering the ballots from all of them, and matching corrections to ballots.
+- That the rulebook means what this page says. The rules are compared with a separate plain model on
+  every grid of three rows and four ranks, under generated rules and in each order.
+- The reasons in the reports other than the contest's five rules and those of discarded marks.
+- The text of the summary and the four reports, and that only `private/` names ballots.
+- The CSV header and the padding of its rows, the BLT title, and a BLT name that had a `"`.
+- That each text reaches its file, and that the results are whole or absent after a crash, a failing
+  disk or two runs at once, and never replace earlier ones.
+- The other exit codes.
 - A contest of 500,000 ballots, which takes about 2 seconds and 450 MB.
