@@ -128,7 +128,8 @@ out a panic or running out of memory.
   once each. A contest that breaks one of these is refused, and the proofs rely on that.
 
 ### Only tested
-- Parsing the files, gathering the ballots from all of them, and matching corrections to ballots.
+- Parsing the files, gathering the ballots from all of them, matching corrections to ballots, and
+  that the command applies the manifest and hands the figures to the reports.
 - That the rulebook means what this page says. The rules are compared with a separate plain model on
   every grid of three rows and four ranks, under generated rules and in each order.
 - The reasons in the reports other than the contest's five rules and those of discarded marks.
