@@ -216,6 +216,21 @@ test "a bad input file is named, and nothing is written" with scenarios {
   })
 }
 
+test "ditto marks in a column of notes hide no ballot, correction or batch" with scenarios {
+  (option, text) = each(
+    ("", "batch,ballot,layout,grid,note\nb,1,web,x../.../...,\"\nb,2,web,.../x../...,\"\n"),
+    ("--corrections", "ballot,action,row,rank,note\nW-91bc,erase,1,2,\"\nW-c204,erase,1,1,\"\n"),
+    ("--manifest", "batch,received,note\nonline,3,\"\nlost,200,\"\n"),
+  )
+  with_tool(() => {
+    write_file("ditto.csv", text)
+    expect run_command("contest.json online.csv {option} ditto.csv --out out") == refusal(
+      2,
+      "ditto.csv: line 2: a quoted cell may hide other rows, so close its quote on this line",
+    )
+  })
+}
+
 test "earlier results are never replaced" with scenarios {
   with_tool(() => {
     expect run_command("contest.json online.csv --out out").exit_code == 0
