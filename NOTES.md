@@ -29,8 +29,8 @@
 - Every ballot that shares an identifier is held, and its corrections aren't applied.
 - Identifiers, batches and layouts are compared exactly, apart from space around a CSV cell.
 - A row with no batch or identifier stops the run. A row with nothing in it isn't a ballot.
-- A quoted cell may span lines, so two stray `"` in a column of notes make one row of the lines
-  between them. Only a manifest shows that ballots are then missing.
+- A quoted cell may span lines. But such a row stops the run if one of its cells has enough commas
+  for all the columns that are read (three in a ballot file), since two stray `"` may hide rows there.
 - Corrections have no order, and identical ones count once. A ballot is held as entered if a reviewer
   holds it, if one box is both marked and erased, if it's given two layouts, if `invalid` comes with
   any other correction, or if a correction is outside the grid or erases an empty box.

@@ -11,6 +11,9 @@ pub fn Corrections.of(self, ballot_id: Str) -> [Correction] {
   if @by_ballot.get(ballot_id) is some(found) { found } else { [] }
 }
 
+// A file may leave out any of these that its actions don't use.
+const detail_columns: [Str] = ["row", "rank", "layout"]
+
 fn parse_position(sheet: Sheet, column: Str) -> Int {
   if sheet.required(column).to_int() is some(position) and position >= 1 { return position }
   fail sheet.mistake("{column} must be a whole number from 1")
@@ -32,7 +35,7 @@ fn parse_correction(sheet: Sheet) -> Correction {
   }
 
   // "invalid" with a row may have been meant for one mark, and not for the whole ballot.
-  for column in ["row", "rank", "layout"] {
+  for column in detail_columns {
     is_used = if column == "layout" {
       correction is :layout(_)
     } else {
@@ -49,7 +52,7 @@ fn parse_correction(sheet: Sheet) -> Correction {
 
 // An unknown identifier is refused, or the ballot that was meant would be counted uncorrected.
 pub fn Corrections.add_file(edit self, text: Str, ballot_ids: Set<Text>) {
-  var sheet = Sheet.open(text, ["ballot", "action"])
+  var sheet = Sheet.open(text, ["ballot", "action"], detail_columns)
   while sheet.next() {
     id = sheet.required("ballot")
     if not ballot_ids.has(id) { fail sheet.mistake("there's no ballot \"{id}\"") }

@@ -15,6 +15,12 @@ test "each action is read, and reviewers who agree count once" {
   expect all.of("3").is_empty()
 }
 
+test "a note may span lines, or have many commas" {
+  note = each("JK, LM\nsmudged, but clear", "JK, LM, AO, BL, CM, DP")
+  all = parse_rows("1,hold,,,,\"{note}\"\n2,hold,,,,")
+  expect all.of("1") == [:hold] and all.of("2") == [:hold]
+}
+
 test "a correction that can't be understood stops the run" {
   (row, message) = each(
     ("9,hold,,,,", `there's no ballot "9"`),

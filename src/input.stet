@@ -8,9 +8,12 @@ pub data BadInput { message: Text }
 pub fn bad_input(take message: Text) -> BadInput { BadInput { message } }
 
 // A CSV file with a header, which is read a row at a time.
-pub type Sheet { reader: csv.Reader }
+pub type Sheet {
+  reader: csv.Reader,
+  used_column_count: Int,  // leaves out notes, and any other columns that are ignored
+}
 
-pub fn Sheet.open(text: Str, needed_columns: [Str]) -> Sheet {
+pub fn Sheet.open(text: Str, needed_columns: [Str], optional_columns: [Str] = []) -> Sheet {
   var reader = csv.named_reader(text, ',') catch e { fail bad_input("{e}") }
   reader.rename_columns(name => name.trim().lower_ascii()) catch e { fail bad_input("{e}") }
   for column in needed_columns {
@@ -19,7 +22,16 @@ pub fn Sheet.open(text: Str, needed_columns: [Str]) -> Sheet {
     }
   }
 
-  Sheet { reader }
+  used_column_count =
+    reader.names.count(name => needed_columns.has(name) or optional_columns.has(name))
+  Sheet { reader, used_column_count }
+}
+
+// Two stray quotes, such as ditto marks, are valid CSV: they make one cell of all that's between
+// them. If that joins rows, the result spans lines, and has a cell that took in a row's commas.
+fn Sheet.may_hide_rows(self) -> Bool {
+  @reader.row.any(cell => cell.has('\n'))
+    and @reader.row.any(cell => cell.split(',').count() >= @used_column_count)
 }
 
 // Passes over rows with nothing in them, which spreadsheets often leave at the end.
@@ -27,6 +39,10 @@ pub fn Sheet.next(edit self) -> Bool {
   loop {
     has_row = @reader.next() catch e { fail bad_input("{e}") }
     if not has_row { return false }
+    if @may_hide_rows() {
+      fail @mistake("a quoted cell may hide other rows, so close its quote on this line")
+    }
+
     if @reader.row.any(cell => not cell.is_blank()) { return true }
   }
 }
