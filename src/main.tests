@@ -179,6 +179,15 @@ test "ballots that the manifest doesn't cover stop the run" with scenarios {
   })
 }
 
+test "a second manifest doesn't quietly replace the first" with scenarios {
+  with_tool(() => {
+    write_file("boxes.csv", "batch,received\nnorth,6\nsouth,5\n")
+    write_file("web.csv", "batch,received\nonline,3\n")
+    expect run_command("contest.json online.csv --manifest boxes.csv --manifest web.csv --out out")
+      == refusal(2, "--manifest was given twice (see --help)")
+  })
+}
+
 test "a file with no ballots reconciles to zero" with scenarios {
   with_tool(() => {
     write_file("none.csv", "batch,ballot,layout,grid\n")
