@@ -68,7 +68,8 @@ Each names a `ballot` and an `action`. They're applied before the rules.
 | `invalid`, `hold` | | Rules on the whole ballot. |
 
 **The manifest** ([example](example/manifest.csv)) is optional, and says how many ballots each `batch`
-`received`. Without it, the ballots received are the rows of the ballot files.
+`received`. One file has to list every batch. Without it, the ballots received are the rows of the
+ballot files.
 
 ## Output
 | File | Contents |

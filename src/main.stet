@@ -84,6 +84,6 @@ fn run(options: Options) -> u8 {
 }
 
 fn main() -> u8 {
-  options = cli.read<Options>("ballot-grids") catch e { return cli.report(e) }
+  options = cli.read<Options>("ballot-grids", reject_repeats: true) catch e { return cli.report(e) }
   run(options) catch e { report(:bad_input, e.message) }
 }
