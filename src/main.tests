@@ -240,6 +240,15 @@ test "ditto marks in a column of notes hide no ballot, correction or batch" with
   })
 }
 
+test "the header of a file that was joined to another isn't a ballot" with scenarios {
+  second = each(online, "ballot,batch,layout,grid\nW-7f3a,online,web,x../.../...\n")
+  with_tool(() => {
+    write_file("joined.csv", paper + second)
+    expect run_command("contest.json joined.csv --out out")
+      == refusal(2, "joined.csv: line 13: this is a second header")
+  })
+}
+
 test "earlier results are never replaced" with scenarios {
   with_tool(() => {
     expect run_command("contest.json online.csv --out out").exit_code == 0
