@@ -43,3 +43,28 @@ test "no ballot is lost or changed, whatever its cells hold" (rows: List<[Odd; 4
     grid: odd_cells[row[3]],
   })
 }
+
+// How some program writes a ballot file. Its columns are sorted by `positions`.
+data Export { positions: [u8; 4], has_byte_order_mark: Bool, is_capitalized: Bool, is_spaced: Bool }
+
+fn Export.text(self, id: Str) -> Text {
+  names = if @is_capitalized { header.upper_ascii() } else { header }
+  columns = [0, 1, 2, 3].sorted_by(at => @positions[at])
+  var text: Text = if @has_byte_order_mark { "\u{feff}" } else { "" }
+  for line in "{names}north,{id},A,x".lines() {
+    cells = line.split(',').list()
+    text.add(columns.map(at => cells[at]).join(if @is_spaced { ", " } else { "," }) + "\n")
+  }
+
+  text
+}
+
+test "two files that are joined give just their own ballots, or are refused" (
+  one: Export,
+  other: Export,
+) {
+  (first, second) = (one.text("1"), other.text("2"))
+  apart = parse(first) + parse(second)
+  joined: List<Ballot>? = parse(first + second) catch _ { none }
+  expect joined is none or joined == apart
+}
