@@ -29,6 +29,7 @@
 - Every ballot that shares an identifier is held, and its corrections aren't applied.
 - Identifiers, batches and layouts are compared exactly, apart from space around a CSV cell.
 - A row with no batch or identifier stops the run. A row with nothing in it isn't a ballot.
+- A second header stops the run, since the rows below it may have their columns in another order.
 - A quoted cell may span lines. But such a row stops the run if one of its cells has enough commas
   for all the columns that are read (three in a ballot file), since two stray `"` may hide rows there.
 - Corrections have no order, and identical ones count once. A ballot is held as entered if a reviewer

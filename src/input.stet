@@ -10,12 +10,16 @@ pub fn bad_input(take message: Text) -> BadInput { BadInput { message } }
 // A CSV file with a header, which is read a row at a time.
 pub type Sheet {
   reader: csv.Reader,
+  needed_columns: List<Text>,
   used_column_count: Int,  // leaves out notes, and any other columns that are ignored
 }
 
+// The header of a file that was joined to another may still have its byte-order mark.
+fn column_name(heading: Str) -> Text { heading.trim_prefix("\u{feff}").trim().lower_ascii() }
+
 pub fn Sheet.open(text: Str, needed_columns: [Str], optional_columns: [Str] = []) -> Sheet {
   var reader = csv.named_reader(text, ',') catch e { fail bad_input("{e}") }
-  reader.rename_columns(name => name.trim().lower_ascii()) catch e { fail bad_input("{e}") }
+  reader.rename_columns(column_name) catch e { fail bad_input("{e}") }
   for column in needed_columns {
     if not reader.names.any(name => name == column) {
       fail bad_input("there's no \"{column}\" column")
@@ -24,7 +28,11 @@ pub fn Sheet.open(text: Str, needed_columns: [Str], optional_columns: [Str] = []
 
   used_column_count =
     reader.names.count(name => needed_columns.has(name) or optional_columns.has(name))
-  Sheet { reader, used_column_count }
+  Sheet { reader, needed_columns: needed_columns.map(column => copy column), used_column_count }
+}
+
+fn Sheet.is_at_header(self) -> Bool {
+  @needed_columns.all(column => @reader.row.any(cell => column_name(cell) == column))
 }
 
 // Two stray quotes, such as ditto marks, are valid CSV: they make one cell of all that's between
@@ -39,6 +47,7 @@ pub fn Sheet.next(edit self) -> Bool {
   loop {
     has_row = @reader.next() catch e { fail bad_input("{e}") }
     if not has_row { return false }
+    if @is_at_header() { fail @mistake("this is a second header") }
     if @may_hide_rows() {
       fail @mistake("a quoted cell may hide other rows, so close its quote on this line")
     }
