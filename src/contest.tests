@@ -31,6 +31,10 @@ test "mistakes in the candidates and layouts are refused" {
     .contains("must be one line of text")
 }
 
+test "a name that's pasted with a Unicode line separator is refused" {
+  expect refusal("Amara Okafor", "Amara\u{2028}Okafor").contains("must be one line of text")
+}
+
 test "mistakes in the rules are refused" {
   expect refusal(`"tie"`, `"ties"`).contains("ties isn't allowed here")
   expect refusal(`"tie": "stop"`, `"tie": "first"`).contains("rules.tie")
