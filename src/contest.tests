@@ -35,6 +35,17 @@ test "a name that's pasted with a Unicode line separator is refused" {
   expect refusal("Amara Okafor", "Amara\u{2028}Okafor").contains("must be one line of text")
 }
 
+// Every character after which Unicode requires a new line.
+const line_breaks: Str = "\n\u{b}\u{c}\r\u{85}\u{2028}\u{2029}"
+
+test "a name or a title may be in any script, but has no kind of line break" {
+  word = each("Okafor", "contest")
+  expect refusal(word, "李\u{a0}علی\u{200c}زاده\u{200f}") == "accepted"
+  for symbol in line_breaks.chars {
+    expect refusal(word, "a\\u{Int(symbol).hex(4)}b").contains("must be one line of text")
+  }
+}
+
 test "mistakes in the rules are refused" {
   expect refusal(`"tie"`, `"ties"`).contains("ties isn't allowed here")
   expect refusal(`"tie": "stop"`, `"tie": "first"`).contains("rules.tie")
