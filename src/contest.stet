@@ -21,10 +21,14 @@ pub data Contest {
   rules: Rules,
 }
 
+fn is_one_line(text: Str) -> Bool {
+  not text.bytes.any(b => b < ' ')
+    and not text.char_list().any(symbol => symbol is '\u{85}' | '\u{2028}' | '\u{2029}')
+}
+
 pub type Name = Text
-  where not unicode.trim(it).is_empty()
-      and unicode.trim(it) == it
-      and not it.bytes.any(b => b < ' '), "must be one line of text, with no space at either end"
+  where not unicode.trim(it).is_empty() and unicode.trim(it) == it and is_one_line(it),
+    "must be one line of text, with no space at either end"
 
 type RankCount = Int where it >= 1
 
