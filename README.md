@@ -104,7 +104,7 @@ out a panic or running out of memory.
 - Each preference has a mark in the row where the layout prints that candidate, which was entered as
   `x` or `X` or given by a reviewer, and which no reviewer erased. Preferences keep their ranks' order.
 - Each mark that was entered, or added by a correction that was applied, is exported, discarded or
-  held exactly once. No other mark is.
+  held exactly once. No other mark is, and a mark is held only with its ballot.
 
 **The figures**
 - In each batch and in the total, exported, blank, invalid and held ballots add up to those received,
@@ -113,7 +113,8 @@ out a panic or running out of memory.
 - A manifest changes nothing but to add the ballots that nobody entered, as received and held. Once
   it's read, it's refused just if it leaves out an entered batch or has too few ballots for one.
 - The table of rules counts a ballot under each of the contest's five rules that it met, or under
-  just the one that voided or held it. One that's held for their order is under none of the five.
+  just the one that voided or held it. One that's held for their order, or never reached them, is
+  under none of the five.
 - A run that reads the ballots exits with 0 only if the results were saved and count none as held.
 
 **The rankings**

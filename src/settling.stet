@@ -136,6 +136,12 @@ fn settle(contest: Contest, ballot: Ballot, changes: [Correction], is_duplicate:
     }
   }
 
+  // A ballot that never reached the rules is counted under none of them.
+  claim is_ruled or every fault: Fault { not result.verdict.reasons.has(fault.reason) }
+
+  // A mark is held only with its ballot.
+  claim result.verdict.outcome is :held or result.verdict.held.size == 0
+
   // Only a reviewer or a supplied rule discards a mark, and the reason is true of it.
   claim every discard in result.verdict.discards {
     match discard.reason {
