@@ -44,6 +44,17 @@ test "no ballot is lost or changed, whatever its cells hold" (rows: List<[Odd; 4
   })
 }
 
+test "whichever cells are ditto marks, each line is a ballot or the file is refused" {
+  columns = each("batch,ballot,layout,grid", "batch,ballot,note,layout,grid")
+  width = columns.split(',').count()
+  for dittos in 0..(1 << (3 * width)) {
+    cells = List.filled_by(3 * width, at => if ((dittos >> at) & 1) == 1 { `"` } else { "x" })
+    rows = cells.chunks(width).map(row => row.join(",")).join("\n")
+    found = parse("{columns}\n{rows}") catch _ { continue }
+    expect found.size == 3
+  }
+}
+
 // How some program writes a ballot file. Its columns are sorted by `positions`.
 data Export { positions: [u8; 4], has_byte_order_mark: Bool, is_capitalized: Bool, is_spaced: Bool }
 
