@@ -30,8 +30,8 @@
 - Identifiers, batches and layouts are compared exactly, apart from space around a CSV cell.
 - A row with no batch or identifier stops the run. A row with nothing in it isn't a ballot.
 - A second header stops the run, since the rows below it may have their columns in another order.
-- A quoted cell may span lines. But such a row stops the run if one of its cells has enough commas
-  for all the columns that are read (three in a ballot file), since two stray `"` may hide rows there.
+- A quoted cell may span lines. But if two of a row's lines each have enough commas for the columns
+  that are read (three in a ballot file), it stops the run, since stray `"` may have joined rows.
 - Corrections have no order, and identical ones count once. A ballot is held as entered if a reviewer
   holds it, if one box is both marked and erased, if it's given two layouts, if `invalid` comes with
   any other correction, or if a correction is outside the grid or erases an empty box.

@@ -36,10 +36,10 @@ fn Sheet.is_at_header(self) -> Bool {
 }
 
 // Two stray quotes, such as ditto marks, are valid CSV: they make one cell of all that's between
-// them. If that joins rows, the result spans lines, and has a cell that took in a row's commas.
+// them. So a row is suspect if several of its lines have enough commas to be rows themselves.
 fn Sheet.may_hide_rows(self) -> Bool {
-  @reader.row.any(cell => cell.has('\n'))
-    and @reader.row.any(cell => cell.split(',').count() >= @used_column_count)
+  if not @reader.row.any(cell => cell.has('\n')) { return false }
+  @reader.row.join(",").lines().count(line => line.split(',').count() >= @used_column_count) > 1
 }
 
 // Passes over rows with nothing in them, which spreadsheets often leave at the end.
