@@ -12,6 +12,13 @@
   marks are discarded unread.
 - **Is a marked ballot with no preference left blank or invalid?** Taken as invalid. Blank means
   that it has no marks, after corrections.
+- **Are `N-1` and `n-1` the same ballot?** Taken as no, since online receipts may differ only in
+  case. So a ballot that's entered both ways counts twice, unless a manifest shows it.
+- **Should the manifest be required?** Taken as no. Without one, nothing shows that a ballot file was
+  left out, or cut short between two rows.
+- **Should names that look alike be refused?** Taken as no. So a batch can be named `all batches`,
+  like the total in the last row. And two candidates can differ only by an invisible character, or by
+  `"` and `'`, which gives them the same name in the BLT file, under different numbers.
 
 ## Rules that must always hold
 1. Exported, blank, invalid and held ballots add up exactly to those received, in every batch, and
@@ -50,4 +57,6 @@
   seat, and has `'` for any `"` in a name.
 - The reports are written for spreadsheets: they start with a byte-order mark, and a cell that could
   run as a formula gets a leading `'`. The rankings have neither.
-- The result files can be read only by the user who ran the command.
+- The result files can be read only by the user who ran the command. `--out` can't be `.` or a link.
+- A run that's killed may leave `.partial-tree-of-NAME` beside the folder NAME, with private files in
+  it. The next run into that folder removes it.

@@ -16,7 +16,9 @@ Build it with `stet build -o tmp/ballot-grids`, and try the example:
     all batches        15        12      1        0     2
     Held includes 1 received but never entered.
 
-To settle a held ballot, add a rule or a correction, and run it again into a new folder.
+To settle a held ballot, add a rule or a correction, and run it again into a new folder. A
+duplicate identifier or a wrong shape is mended in the ballot file. No correction overrides another,
+so remove a `hold`, or one that conflicts or doesn't fit, from its file.
 
 | Exit code | Meaning |
 |-|-|
@@ -24,9 +26,10 @@ To settle a held ballot, add a rule or a correction, and run it again into a new
 | 1 | The results are written, but some ballots are held. |
 | 2 | The command line or an input file was refused. Nothing is written. |
 | 3 | The results couldn't be saved. The folder has to be new or empty, and its parent has to exist. |
+| 101 | The summary couldn't be printed, or the program crashed. The results may be written. |
 
 ## Input
-The files are UTF-8. CSV files have a header, and any extra columns are ignored.
+The files are UTF-8. CSV files have one header, and any extra columns are ignored.
 
 **Ballots** have the columns `batch`, `ballot` (an identifier that's unique in the contest), `layout`
 and `grid`. A grid gives the printed rows from the top, separated by `/`, with one symbol for each
@@ -132,6 +135,7 @@ out a panic or running out of memory.
 ### Only tested
 - Parsing the files, gathering the ballots from all of them, matching corrections to ballots, and
   that the command applies the manifest and hands the figures to the reports.
+- That stray quotes hide no row, and that a second header isn't taken for a ballot.
 - That the rulebook means what this page says. The rules are compared with a separate plain model on
   every grid of three rows and four ranks, under generated rules and in each order.
 - The reasons in the reports other than the contest's five rules and those of discarded marks.
