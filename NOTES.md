@@ -1,24 +1,14 @@
 # Notes
 
 ## Open questions about the spec
-- **Which format does the counting program read?** The spec doesn't say, so the same rankings are
-  written both as CSV and as BLT.
-- **Is a ballot's identifier unique in the contest, or only in its batch?** Taken as the contest, so
-  that a ballot entered in two batches is held instead of counted twice. Batches that each number
-  from 1 need a prefix.
-- **Is a name repeated if its earlier mark was discarded in a tie?** Taken as no: a name is repeated
-  only when it's already in the ballot's ranking.
-- **Can a fault below the rank where a rule says `stop` still void the ballot?** Taken as no: those
-  marks are discarded unread.
-- **Is a marked ballot with no preference left blank or invalid?** Taken as invalid. Blank means
-  that it has no marks, after corrections.
-- **Are `N-1` and `n-1` the same ballot?** Taken as no, since online receipts may differ only in
-  case. So a ballot that's entered both ways counts twice, unless a manifest shows it.
-- **Should the manifest be required?** Taken as no. Without one, nothing shows that a ballot file was
-  left out, or cut short between two rows.
-- **Should names that look alike be refused?** Taken as no. So a batch can be named `all batches`,
-  like the total in the last row. And two candidates can differ only by an invisible character, or by
-  `"` and `'`, which gives them the same name in the BLT file, under different numbers.
+- **May an `unclear_mark` row of held.csv take a ruling on the whole ballot?** Taken as only once its
+  `row` and `rank` are cleared, as in a correction, since `invalid` or `count` might mean that box.
+- **How does a ruling name a copy whose layout or grid was entered empty?** An empty cell fits any
+  copy, so if nothing else tells them apart, it stops the run. The other copy can still be named.
+- **Is a reviewer's `hold` unused, since its ballot is held as entered?** Taken as `applied` when it's
+  what holds the ballot.
+- **Is a correction overruled if its ballot is held as entered anyway?** Taken as yes, so that
+  decisions.csv shows which ones are left. But when no copy stands, it's `unused` unless all are voided.
 
 ## Rules that must always hold
 1. Exported, blank, invalid and held ballots add up exactly to those received, in every batch, and
@@ -26,15 +16,24 @@
 2. No ranking contains a candidate twice, or one who withdrew.
 3. No ranking contains a preference that the voter didn't mark, or changes the voter's order.
 4. Every mark is exported, discarded for a stated reason, or held with its ballot.
-5. A ballot that the supplied rules don't settle is held. Nothing is guessed.
+5. A ballot that the supplied rules and rulings don't settle is held. Nothing is guessed.
 6. Ballot identifiers never enter the rankings, and neither does the order of the ballots.
 7. The results are written whole or not at all, and never over earlier results.
+8. At most one copy of an identifier is exported.
+9. The order of files and rows changes no ranking or figure.
+10. Rulings never change the number received.
+11. A correction is overruled only as the table of rulings in README.md says, and a ruling affects
+    only its own identifier's ballots.
 
 ## Other rules that a user would notice
 - A ballot is held if it has an unclear mark anywhere, an unknown layout, or a grid of the wrong
-  shape. `X` is a mark too, and any other symbol is unclear. A wrong shape is mended in the ballot file.
-- Every ballot that shares an identifier is held, and its corrections aren't applied.
-- Identifiers, batches and layouts are compared exactly, apart from space around a CSV cell.
+  shape. `X` is a mark too, and any other symbol is unclear.
+- Ballots with one identifier are copies even in different batches, so batches that each number from
+  1 need a prefix.
+- Identifiers, batches, layouts and entered grids are compared exactly, apart from space around a CSV
+  cell. So `N-1` and `n-1` are two ballots.
+- Names that look alike are accepted: a batch named `all batches`, or two candidates who differ only
+  by an invisible character, or by `"` and `'`.
 - A row with no batch or identifier stops the run. A row with nothing in it isn't a ballot.
 - A second header stops the run, since the rows below it may have their columns in another order.
 - A quoted cell may span lines. But if two of a row's lines each have enough commas for the columns
@@ -42,14 +41,25 @@
 - Corrections have no order, and identical ones count once. A ballot is held as entered if a reviewer
   holds it, if one box is both marked and erased, if it's given two layouts, if `invalid` comes with
   any other correction, or if a correction is outside the grid or erases an empty box.
-- A correction for an unknown ballot, or with a cell that its action doesn't use, stops the run.
+- A correction or a ruling for an unknown ballot, or with a cell that its action doesn't use, stops
+  the run. `hold` isn't a ruling, and `grid` and `count` aren't corrections.
+- No ruling overrules another, so `count` with `invalid` is a conflict. That copy still stands.
+- Two `grid` rulings that differ only by `x` and `X` agree. One that doesn't have its layout's shape
+  is applied, and the ballot is then held as `wrong_shape`.
+- Voiding one copy doesn't make another stand, and a copy that's ruled `invalid` still counts as one
+  of its preferred batch's copies.
+- A ruling's cell could mean two things if, with and without its `'`, it names two identifiers, or two
+  batches, layouts or grids among the copies. The row's other cells aren't used to choose.
 - Ballots that the manifest counts but nobody entered are held. They're in the reconciliation's
   `held_as_missing` column, and in no other file. A batch with more entered than received, or that
   the manifest doesn't list, stops the run.
+- A ballot is blank if it has no marks, after corrections and rulings. A marked one with no preference
+  left is invalid.
+- A name is repeated only when it's already in the ballot's ranking, so not after a discarded tie.
 - A rank whose marks the rules discarded isn't a skipped rank, but one that a reviewer emptied is.
   Empty ranks at the end aren't skipped.
 - The contest's rule that voids or holds a ballot is the only one of them that counts it in rules.csv.
-  Marks below a `stop` are put down to the rule that stopped.
+  Marks below a `stop` are put down to the rule that stopped, and can't void the ballot.
 - Where the rules have no order and every order agrees, marks are put down to withdrawals first, then
   to repeated names, and then to ties.
 - A layout may leave out only withdrawn candidates. Candidates' names must differ by more than case.
