@@ -3,7 +3,8 @@ import ./grid { Cell, Grid, Mark }
 import ./input { Sheet }
 import ./verdict { Reason }
 
-pub type Correction = mark(Mark) | erase(Mark) | layout(Text) | invalid | hold
+// A ruling is one of these too. Only a reviewer can hold, and only a ruling can count.
+pub type Correction = mark(Mark) | erase(Mark) | layout(Text) | invalid | hold | count
 
 pub data Corrections { by_ballot: Map<Text, List<Correction>> = Map() }
 
@@ -11,8 +12,10 @@ pub fn Corrections.of(self, ballot_id: Str) -> [Correction] {
   if @by_ballot.get(ballot_id) is some(found) { found } else { [] }
 }
 
+const reviewer_actions: [Str] = ["mark", "erase", "layout", "invalid", "hold"]
+
 // A file may leave out any of these that its actions don't use.
-const detail_columns: [Str] = ["row", "rank", "layout"]
+const reviewer_details: [Str] = ["row", "rank", "layout"]
 
 fn parse_position(sheet: Sheet, column: Str) -> Int {
   if sheet.required(column).to_int() is some(position) and position >= 1 { return position }
@@ -23,15 +26,21 @@ fn parse_mark(sheet: Sheet) -> Mark {
   Mark { row: parse_position(sheet, "row"), rank: parse_position(sheet, "rank") }
 }
 
-fn parse_correction(sheet: Sheet) -> Correction {
+pub fn parse_row(sheet: Sheet, actions: [Str], detail_columns: [Str]) -> Correction {
   action = sheet.required("action").lower_ascii()
+  if not actions.has(action) {
+    last = actions.size - 1
+    fail sheet.mistake("action must be {actions[..last].join(", ")} or {actions[last]}")
+  }
+
   correction: Correction = match action {
     "mark" => :mark(parse_mark(sheet))
     "erase" => :erase(parse_mark(sheet))
     "layout" => :layout(sheet.required("layout"))
     "invalid" => :invalid
     "hold" => :hold
-    else => fail sheet.mistake("action must be mark, erase, layout, invalid or hold")
+    "count" => :count
+    else => panic("each action that a file allows is listed here")
   }
 
   // "invalid" with a row may have been meant for one mark, and not for the whole ballot.
@@ -52,11 +61,11 @@ fn parse_correction(sheet: Sheet) -> Correction {
 
 // An unknown identifier is refused, or the ballot that was meant would be counted uncorrected.
 pub fn Corrections.add_file(edit self, text: Str, ballot_ids: Set<Text>) {
-  var sheet = Sheet.open(text, ["ballot", "action"], detail_columns)
+  var sheet = Sheet.open(text, ["ballot", "action"], reviewer_details)
   while sheet.next() {
     id = sheet.required("ballot")
     if not ballot_ids.has(id) { fail sheet.mistake("there's no ballot \"{id}\"") }
-    correction = parse_correction(sheet)
+    correction = parse_row(sheet, reviewer_actions, reviewer_details)
     @by_ballot.get_or_insert(id, []).push_unique(correction)
   }
 }
@@ -68,6 +77,7 @@ pub fn Correction.reason(self) -> Reason {
     :layout(_) => :reviewer_layout
     :invalid => :reviewer_invalid
     :hold => :reviewer_hold
+    :count => :ruling
   }
 }
 
@@ -77,6 +87,7 @@ fn Correction.contradicts(self, other: Correction) -> Bool {
     :erase(place) => other == :mark(place)
     :layout(name) => other is :layout(another) and another != name
     :invalid | :hold => other != self
+    :count => false
   }
 }
 
@@ -84,7 +95,7 @@ fn Correction.fits(self, grid: Grid) -> Bool {
   match self {
     :mark(place) => grid.cell(place) is not none
     :erase(place) => grid.cell(place) is some(:marked | :unclear)
-    :layout(_) | :invalid | :hold => true
+    :layout(_) | :invalid | :hold | :count => true
   }
 }
 
@@ -99,6 +110,7 @@ pub spec fn can_apply(grid: Grid, changes: [Correction]) -> Bool {
       }
       :invalid => every other in changes { other is :invalid }
       :hold => false
+      :count => true
     }
   }
 }

@@ -25,6 +25,7 @@ test "a correction that can't be understood stops the run" {
   (row, message) = each(
     ("9,hold,,,,", `there's no ballot "9"`),
     ("1,void,,,,", "action must be mark, erase, layout, invalid or hold"),
+    ("1,count,,,,", "action must be mark, erase, layout, invalid or hold"),
     ("1,mark,1,,,", "rank is empty"),
     ("1,mark,0,1,,", "row must be a whole number from 1"),
     ("1,invalid,1,1,,", "invalid takes no row"),

@@ -1,0 +1,73 @@
+// The returning officer's rulings, and which ballots they match.
+import arrays
+import ./ballots { Ballot }
+import ./corrections { Correction }
+import ./input { Sheet }
+
+// Copies that are alike can't be told apart, so they share their rulings.
+pub data Rulings { by_copy: Map<Ballot, List<Correction>> = Map() }
+
+pub fn Rulings.of(self, ballot: Ballot) -> [Correction] {
+  if @by_copy.get(ballot) is some(found) { found } else { [] }
+}
+
+const actions: [Str] = ["mark", "erase", "layout", "invalid", "count"]
+const detail_columns: [Str] = ["row", "rank", "layout"]
+const naming_columns: [Str] = ["ballot", "batch", "entered_layout", "entered_grid"]
+
+// A cell for each of the naming columns. An empty one fits any ballot.
+type Description = [Text; 4]
+
+fn describe(ballot: Ballot, is_filled: [Bool; 4]) -> Description {
+  cells: [Str; 4] = [ballot.id, ballot.batch, ballot.layout, ballot.grid]
+  arrays.map([0, 1, 2, 3], at => if is_filled[at] { copy cells[at] } else { "" })
+}
+
+data Matches { first: Int, are_alike: Bool = true }
+
+// The ballots are indexed once for each choice of filled columns that a ruling makes, since a file
+// may rule on thousands of copies of one identifier.
+pub type Finder { ballots: [Ballot], indexes: Map<[Bool; 4], Map<Description, Matches>> = Map() }
+
+fn index_by(ballots: [Ballot], is_filled: [Bool; 4]) -> Map<Description, Matches> {
+  var index = Map<Description, Matches>()
+  for at, ballot in ballots {
+    edit found = index.get_or_insert(describe(ballot, is_filled), Matches { first: at })
+    if ballot != ballots[found.first] { found.are_alike = false }
+  }
+
+  index
+}
+
+pub fn Finder.new(ballots: [Ballot]) -> Finder { Finder { ballots } }
+
+fn Finder.find(edit self, wanted: Description) -> Matches? {
+  is_filled = arrays.map(wanted, cell => not cell.is_empty())
+  if not @indexes.has(is_filled) { @indexes[is_filled] = index_by(@ballots, is_filled) }
+  @indexes[is_filled].get(wanted)
+}
+
+// Returns the position of the first ballot that the sheet's row matches.
+fn Finder.match_row(edit self, sheet: Sheet) -> Int {
+  id = sheet.required("ballot")
+  wanted: Description = arrays.map([0, 1, 2, 3], at => copy sheet.cell(naming_columns[at]))
+  found = @find(wanted) else fail sheet.mistake("this matches no ballot \"{id}\"")
+  if not found.are_alike {
+    fail sheet.mistake(
+      "copies of \"{id}\" differ, so say which by batch, entered_layout or entered_grid"
+    )
+  }
+
+  found.first
+}
+
+pub fn Rulings.add_file(edit self, text: Str, edit finder: Finder) {
+  var sheet = Sheet.open(text, ["ballot", "action", "by"], naming_columns + detail_columns)
+  while sheet.next() {
+    if sheet.cell("action").is_empty() { continue }
+    at = finder.match_row(sheet)
+    ruling = corrections.parse_row(sheet, actions, detail_columns)
+    _ = sheet.required("by")
+    @by_copy.get_or_insert(finder.ballots[at], []).push_unique(ruling)
+  }
+}

@@ -1,0 +1,77 @@
+import ./grid { Mark }
+import ./input { BadInput }
+import ./samples { ballot }
+
+const entered: List<Ballot> = [
+  ballot("1", "A", "x."),
+  ballot("2", "A", "x."),
+  ballot("2", "A", "x."),
+  ballot("2", "A", "x.", "south"),
+  ballot("2", "B", "x."),
+  ballot("2", "A", "X."),
+]
+
+// Returns each ballot's rulings.
+fn parse_rows(text: Str, received: [Ballot] = entered) -> List<List<Correction>> {
+  var all = Rulings {}, finder = Finder(received)
+  all.add_file(text, edit finder)
+  received.map(each => copy all.of(each))
+}
+
+const action_header = "ballot,action,row,rank,layout,grid,by\n"
+
+test "each action is read, and a row with none is passed over" {
+  rows = """
+    1,mark,2,3,,,RO
+    1,Erase,1,1,,,RO
+    9,,1,1,,,
+    1,layout,,,B,,RO
+    1,invalid,,,,,RO
+    1,count,,,,,RO
+    1,count,,,,,Deputy
+    """
+  expect parse_rows(action_header + rows)[0] == [
+    :mark(Mark { row: 2, rank: 3 }),
+    :erase(Mark { row: 1, rank: 1 }),
+    :layout("B"),
+    :invalid,
+    :count,
+  ]
+}
+
+test "a ruling that can't be understood stops the run" {
+  (row, message) = each(
+    ("9,count,,,,,RO", `this matches no ballot "9"`),
+    (",count,,,,,RO", "ballot is empty"),
+    ("1,count,,,,, ", "by is empty"),
+    ("1,hold,,,,,RO", "action must be mark, erase, layout, invalid or count"),
+    ("1,invalid,1,1,,,RO", "invalid takes no row"),
+    ("1,count,,,B,,RO", "count takes no layout"),
+  )
+  expect parse_rows(action_header + row) fails BadInput { message: "line 2: {message}" }
+  expect parse_rows("ballot,action\n") fails BadInput { message: `there's no "by" column` }
+}
+
+// Returns 1 for each ballot that the cells match, and 0 for the others.
+fn matched(cells: Str, received: [Ballot] = entered) -> List<Int> {
+  parse_rows("ballot,batch,entered_layout,entered_grid,action,by\n{cells},count,RO", received)
+    .map(found => found.size)
+}
+
+test "the filled cells say which copy is meant, and it matches all that are alike" {
+  expect matched(each("1,,,", "1,north,A,x.")) == [1, 0, 0, 0, 0, 0]
+  expect matched("2,north,A,x.") == [0, 1, 1, 0, 0, 0]
+  expect matched("2,south,,") == [0, 0, 0, 1, 0, 0]
+  expect matched("2,,B,") == [0, 0, 0, 0, 1, 0]
+  expect matched("2,,,X.") == [0, 0, 0, 0, 0, 1]
+}
+
+test "a ruling that matches no copy, or unlike ones, stops the run" {
+  expect matched(each("1,south,,", "1,,B,", "1,,,X.")) fails BadInput {
+    message: `line 2: this matches no ballot "1"`,
+  }
+
+  expect matched(each("2,,,", "2,north,A,", "2,north,,x.", "2,,A,x.")) fails BadInput {
+    message: `line 2: copies of "2" differ, so say which by batch, entered_layout or entered_grid`,
+  }
+}
