@@ -70,14 +70,14 @@ pub fn Corrections.add_file(edit self, text: Str, ballot_ids: Set<Text>) {
   }
 }
 
-pub fn Correction.reason(self) -> Reason {
+pub fn Correction.reason(self) -> Reason? {
   match self {
     :mark(_) => :reviewer_mark
     :erase(_) => :reviewer_erase
     :layout(_) => :reviewer_layout
     :invalid => :reviewer_invalid
     :hold => :reviewer_hold
-    :count => :ruling
+    :count => none
   }
 }
 

@@ -10,6 +10,7 @@ import ./manifest
 import ./reconciliation
 import ./reports
 import ./results
+import ./rulings { Finder, Rulings }
 import ./settling
 
 table Exit    | code: u8 {
@@ -26,6 +27,7 @@ data Options {
   contest: cli.File,            // the candidates, layouts and rules, as JSON
   ballots: Files,               // CSV files with the columns batch, ballot, layout and grid
   corrections: List<cli.File>,  // a CSV file of reviewers' corrections
+  rulings: List<cli.File>,      // a CSV file of the returning officer's rulings
   manifest: cli.File?,          // a CSV file of how many ballots each batch received
   out: cli.File,                // a new or empty folder for the results
 }
@@ -49,6 +51,13 @@ fn read_corrections(files: [cli.File], entered: [Ballot]) -> Corrections {
   reviewed
 }
 
+fn read_rulings(files: [cli.File], entered: [Ballot]) -> Rulings {
+  var ruled = Rulings {}, finder = Finder(entered)
+  for file in files { read_input(file, text => ruled.add_file(text, edit finder)) }
+
+  ruled
+}
+
 fn report(exit: Exit, message: Str) -> u8 {
   io.report(exit.code, "ballot-grids: {system.unquoted_line(message)}")
 }
@@ -68,7 +77,8 @@ fn run(options: Options) -> u8 {
   for file in options.ballots { entered += read_input(file, text => ballots.parse(text)) }
 
   reviewed = read_corrections(options.corrections, entered)
-  decisions = settling.settle_all(election, entered, reviewed)
+  ruled = read_rulings(options.rulings, entered)
+  decisions = settling.settle_all(election, entered, reviewed, ruled)
   var counts = reconciliation.reconcile(decisions)
   if options.manifest is some(file) {
     counts = read_input(file, text => reconciliation.with_manifest(counts, manifest.parse(text)))

@@ -272,3 +272,92 @@ test "two runs at once don't mix their results" with scenarios {
     )
   )
 }
+
+fn write_small_contest() {
+  write_file(
+    "contest.json",
+    """
+      \{"title": "Leader", "candidates": ["Ann", "Bo", "Cy"],
+       "layouts": \{"A": \{"ranks": 3, "rows": ["Ann", "Bo", "Cy"]},
+                    "B": \{"ranks": 2, "rows": ["Cy", "Bo", "Ann"]}},
+       "rules": \{"tie": "invalid", "skipped_rank": "skip", "repeated_name": "skip"}}
+      """,
+  )
+}
+
+fn run_with_rulings(options: Str = "") -> CommandResult {
+  run_command("contest.json ballots.csv {options} --rulings rulings.csv --out out")
+}
+
+test "rulings settle disputes between reviewers" with scenarios {
+  with_tool(() => {
+    write_small_contest()
+    write_file(
+      "ballots.csv",
+      """
+        batch,ballot,layout,grid
+        one,N1,A,x../?../...
+        two,N2,A,x../x../...
+        three,N3,A,?../.../...
+        four,N4,A,x../.../...
+        five,N5,Z,x./.x/..
+        """,
+    )
+    write_file(
+      "corrections.csv",
+      """
+        ballot,action,row,rank,layout,reviewer
+        N1,mark,2,1,,JK
+        N1,erase,2,1,,LM
+        N2,hold,,,,JK
+        N2,erase,2,1,,LM
+        N3,invalid,,,,JK
+        N4,hold,,,,JK
+        N5,layout,,,A,JK
+        N5,layout,,,B,LM
+        """,
+    )
+    write_file(
+      "rulings.csv",
+      """
+        ballot,action,row,rank,layout,by
+        N1,erase,2,1,,RO
+        N2,count,,,,RO
+        N3,mark,1,1,,RO
+        N4,invalid,,,,RO
+        N5,layout,,,B,RO
+        """,
+    )
+    outcome = run_with_rulings("--corrections corrections.csv")
+    expect outcome.exit_code == 1
+    expect outcome.stdout.lines()[1..] == [
+      "one                 1         1      0        0     0",
+      "two                 1         1      0        0     0",
+      "three               1         0      0        0     1",
+      "four                1         0      0        1     0",
+      "five                1         1      0        0     0",
+      "all batches         5         3      0        1     1",
+    ]
+  })
+}
+
+test "a ruling that nobody signed, or that could mean either copy, stops the run" with scenarios {
+  (row, message) = each(
+    ("M2,invalid,", "by is empty"),
+    ("M1,count,RO", `copies of "M1" differ, so say which by batch, entered_layout or entered_grid`),
+  )
+  with_tool(() => {
+    write_small_contest()
+    write_file(
+      "ballots.csv",
+      """
+        batch,ballot,layout,grid
+        paper,M1,A,x../.../...
+        paper,M2,A,x../.../...
+        online,M1,B,x./../..
+        """,
+    )
+    write_file("rulings.csv", "ballot,action,by\n{row}\n")
+    expect run_with_rulings() == refusal(2, "rulings.csv: line 2: {message}")
+  })
+}

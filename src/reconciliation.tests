@@ -1,6 +1,7 @@
 import ./corrections { Correction, Corrections }
 import ./grid { Mark }
 import ./reading { Rules }
+import ./rulings { Rulings }
 import ./samples { ballot, sample_contest }
 
 // Few values are used, so that identifiers, batches and corrections often collide.
@@ -46,7 +47,7 @@ test "ballots and marks add up under any rules and corrections" (
   }
 
   received = entries.map(entry => ballot("{entry.id}", "web", entry.grid(), "{entry.batch}"))
-  decisions = settling.settle_all(election, received, reviewed)
+  decisions = settling.settle_all(election, received, reviewed, Rulings {})
   counts = reconcile(decisions)
   for batch, tally in counts.batches {
     own = received.filter(each => each.batch == batch)
@@ -61,7 +62,7 @@ test "ballots and marks add up under any rules and corrections" (
 
   // The order of the corrections makes no difference.
   for id in reviewed.by_ballot.keys() { reviewed.by_ballot[id].reverse() }
-  again = settling.settle_all(election, received, reviewed)
+  again = settling.settle_all(election, received, reviewed, Rulings {})
   expect reconcile(again) == counts
   expect again.map(each => each.ranking) == decisions.map(each => each.ranking)
 }

@@ -1,4 +1,4 @@
-// The returning officer's rulings, and which ballots they match.
+// The returning officer's rulings: which corrections they overrule, and which ballots they match.
 import arrays
 import ./ballots { Ballot }
 import ./corrections { Correction }
@@ -9,6 +9,37 @@ pub data Rulings { by_copy: Map<Ballot, List<Correction>> = Map() }
 
 pub fn Rulings.of(self, ballot: Ballot) -> [Correction] {
   if @by_copy.get(ballot) is some(found) { found } else { [] }
+}
+
+fn overrules(ruling: Correction, review: Correction) -> Bool {
+  match ruling {
+    :mark(place) | :erase(place) => review == :mark(place) or review == :erase(place)
+    :layout(_) => review is :layout(_)
+    :invalid => true
+    :count => review is :hold | :invalid
+    :hold => false
+  }
+}
+
+// The same table, from the correction's side.
+pub spec fn is_overruled(review: Correction, ruled: [Correction]) -> Bool {
+  ruled.has(:invalid) or match review {
+    :mark(place) | :erase(place) => ruled.has(:mark(place)) or ruled.has(:erase(place))
+    :layout(_) => any ruling in ruled { ruling is :layout(_) }
+    :invalid | :hold => ruled.has(:count)
+    :count => false
+  }
+}
+
+// Returns the reviewers' corrections that no ruling overrules.
+pub fn remaining(reviews: [Correction], ruled: [Correction]) -> List<Correction> {
+  claim every review: Correction {
+    result.has(review) == (reviews.has(review) and not is_overruled(review, ruled))
+  }
+
+  claim if ruled.size == 0 { result == reviews }
+
+  reviews.filter(review => not ruled.any(ruling => overrules(ruling, review)))
 }
 
 const actions: [Str] = ["mark", "erase", "layout", "invalid", "count"]

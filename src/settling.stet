@@ -5,6 +5,7 @@ import ./corrections { Correction, Corrections }
 import ./grid { Grid, Mark }
 import ./promises { Paper }
 import ./reading { Fault }
+import ./rulings { Rulings }
 import ./verdict { Reason, Verdict }
 
 pub type Decision {
@@ -54,19 +55,27 @@ fn judge(contest: Contest, layout_name: Str, grid: Grid) -> Verdict {
   reading.apply_rules(marks, contest.withdrawn_rows(layout), contest.rules)
 }
 
-fn hold_as_entered(ballot: Ballot, entered: Grid, reason: Reason) -> Decision {
-  marks = entered.marks()
+fn hold_as_entered(ballot: Ballot, marks: [Mark], ruled: [Correction], reason: Reason) -> Decision {
+  var found = verdict.hold(marks, reason)
+  if not ruled.is_empty() { found.reasons.push(:ruling) }
   Decision {
     ballot,
     layout: ballot.layout,
     marks_entered: marks.size,
     marks_added: 0,
-    verdict: verdict.hold(marks, reason),
+    verdict: found,
     ranking: [],
   }
 }
 
-fn settle(contest: Contest, ballot: Ballot, changes: [Correction], is_duplicate: Bool) -> Decision {
+fn settle(
+  contest: Contest,
+  ballot: Ballot,
+  reviews: [Correction],
+  ruled: [Correction],
+  is_duplicate: Bool,
+) -> Decision {
+  spec changes = rulings.remaining(reviews, ruled) + ruled
   claim result.ballot == ballot
   claim (result.verdict.outcome is :exported) == (result.ranking.size > 0)
 
@@ -152,14 +161,17 @@ fn settle(contest: Contest, ballot: Ballot, changes: [Correction], is_duplicate:
   }
 
   entered = Grid.parse(ballot.grid)
-  if is_duplicate { return hold_as_entered(ballot, entered, :duplicate_id) }
-  if corrections.reason_to_hold(entered, changes) is some(reason) {
-    return hold_as_entered(ballot, entered, reason)
+  marks = entered.marks()
+  if is_duplicate { return hold_as_entered(ballot, marks, ruled, :duplicate_id) }
+
+  in_force = rulings.remaining(reviews, ruled) + ruled
+  if corrections.reason_to_hold(entered, in_force) is some(reason) {
+    return hold_as_entered(ballot, marks, ruled, reason)
   }
 
-  grid = corrections.corrected_grid(entered, changes)
-  layout = corrections.corrected_layout(ballot.layout, changes)
-  var found = if changes.has(:invalid) {
+  grid = corrections.corrected_grid(entered, in_force)
+  layout = corrections.corrected_layout(ballot.layout, in_force)
+  var found = if in_force.has(:invalid) {
     verdict.invalidate(grid.marks(), :reviewer_invalid)
   } else {
     judge(contest, layout, grid)
@@ -173,10 +185,13 @@ fn settle(contest: Contest, ballot: Ballot, changes: [Correction], is_duplicate:
     )
   }
 
-  marks = entered.marks()
-  erased = marks.filter(mark => changes.has(:erase(mark)))
+  erased = marks.filter(mark => in_force.has(:erase(mark)))
   found.discards += verdict.discard_all(erased, :reviewer_erase)
-  for change in changes { found.reasons.push_unique(change.reason()) }
+  for change in in_force {
+    if change.reason() is some(reason) { found.reasons.push_unique(reason) }
+  }
+
+  if not ruled.is_empty() { found.reasons.push(:ruling) }
 
   marks_added = grid.marks().count(mark => entered.cell(mark) == :empty)
   proof found.sizes_add_up(marks + grid.marks().filter(mark => entered.cell(mark) == :empty))
@@ -184,18 +199,19 @@ fn settle(contest: Contest, ballot: Ballot, changes: [Correction], is_duplicate:
   Decision { ballot, layout, marks_entered: marks.size, marks_added, verdict: found, ranking }
 }
 
-// An identifier matters only for finding a ballot's corrections and its duplicates.
+// An identifier matters only for finding a ballot's corrections, rulings and copies.
 pub proof fn labels_are_ignored(
   contest: Contest,
   ballot: Ballot,
   renamed: Ballot,
-  changes: [Correction],
+  reviews: [Correction],
+  ruled: [Correction],
   is_duplicate: Bool,
 ) {
   require renamed.layout == ballot.layout and renamed.grid == ballot.grid
 
-  spec one = settle(contest, ballot, changes, is_duplicate)
-  spec other = settle(contest, renamed, changes, is_duplicate)
+  spec one = settle(contest, ballot, reviews, ruled, is_duplicate)
+  spec other = settle(contest, renamed, reviews, ruled, is_duplicate)
   claim one.verdict.outcome == other.verdict.outcome and one.ranking == other.ranking
 }
 
@@ -216,13 +232,26 @@ fn count_ids(ballots: [Ballot]) -> Map<Text, Int> {
   copies
 }
 
-pub fn settle_all(contest: Contest, ballots: [Ballot], reviewed: Corrections) -> List<Decision> {
+pub fn settle_all(
+  contest: Contest,
+  ballots: [Ballot],
+  reviewed: Corrections,
+  ruled: Rulings,
+) -> List<Decision> {
   claim result.size == ballots.size
   claim every i, ballot in ballots {
     is_duplicate = ballots.count(other => other.id == ballot.id) > 1
-    result[i] == settle(contest, ballot, reviewed.of(ballot.id), is_duplicate)
+    result[i] == settle(contest, ballot, reviewed.of(ballot.id), ruled.of(ballot), is_duplicate)
   }
 
   copies = count_ids(ballots)
-  ballots.map(ballot => settle(contest, ballot, reviewed.of(ballot.id), copies[ballot.id] > 1))
+  ballots.map(
+    ballot => settle(
+      contest,
+      ballot,
+      reviewed.of(ballot.id),
+      ruled.of(ballot),
+      copies[ballot.id] > 1,
+    )
+  )
 }

@@ -1,9 +1,13 @@
 import ./samples { ballot, sample_contest }
 
 // Describes each decision by its outcome, its candidates' initials and its reasons.
-fn decide(received: [Ballot], reviewed: Corrections = Corrections {}) -> List<Text> {
+fn decide(
+  received: [Ballot],
+  reviewed: Corrections = Corrections {},
+  ruled: Rulings = Rulings {},
+) -> List<Text> {
   sample = sample_contest()
-  settle_all(sample, received, reviewed).map(decision => {
+  settle_all(sample, received, reviewed, ruled).map(decision => {
     var words: List<Text> = [decision.verdict.outcome.name]
     for candidate in decision.ranking { words.push(sample.name(candidate).first_bytes(1)) }
     for reason in decision.verdict.reasons { words.push(reason.name) }
@@ -32,10 +36,11 @@ test "every copy of an identifier is held, even in another batch" {
   ]) == ["held duplicate_id", "exported B", "held duplicate_id"]
 }
 
-fn correct(layout: Str, grid: Str, changes: [Correction]) -> Text {
-  var reviewed = Corrections {}
+fn correct(layout: Str, grid: Str, changes: [Correction], given: [Correction] = []) -> Text {
+  var reviewed = Corrections {}, ruled = Rulings {}
   reviewed.by_ballot["1"] = changes
-  decide([ballot("1", layout, grid)], reviewed)[0]
+  ruled.by_copy[ballot("1", layout, grid)] = given
+  decide([ballot("1", layout, grid)], reviewed, ruled)[0]
 }
 
 fn box(row: Int, rank: Int) -> Mark { Mark { row, rank } }
@@ -62,4 +67,29 @@ test "corrections that conflict or don't fit hold the ballot" {
   expect correct("web", grid, [:mark(box(2, 2)), :invalid]) == "held corrections_conflict"
   expect correct("web", grid, [:mark(each(box(4, 1), box(1, 4)))]) == "held correction_misfit"
   expect correct("web", grid, [:erase(box(2, 1))]) == "held correction_misfit"
+}
+
+test "a ruling overrules the corrections that it's about, and the others apply with it" {
+  grid = "x../.?./..x"
+  expect correct(
+    "web",
+    grid,
+    [:mark(box(2, 2)), :erase(box(2, 2)), :erase(box(3, 3))],
+    [:mark(box(2, 2))],
+  ) == "exported B C reviewer_erase reviewer_mark ruling"
+  expect correct("Z", grid, [:layout("A"), :layout("B"), :mark(box(2, 2))], [:layout("web")])
+    == "exported B C A reviewer_mark reviewer_layout ruling"
+  expect correct("web", grid, [:hold, :invalid, :mark(box(2, 2))], [:count])
+    == "exported B C A reviewer_mark ruling"
+  expect correct("web", grid, [:hold, :layout("A"), :mark(box(9, 9))], [:invalid])
+    == "invalid reviewer_invalid ruling"
+}
+
+test "rulings conflict and misfit as corrections do, and a count doesn't bypass the rules" {
+  grid = "x../.?./..."
+  expect correct("web", grid, [:hold], [:mark(box(2, 2))]) == "held reviewer_hold ruling"
+  expect correct("web", grid, [:invalid], [:mark(box(2, 2))]) == "held corrections_conflict ruling"
+  expect correct("web", grid, [], [:count, :invalid]) == "held corrections_conflict ruling"
+  expect correct("web", grid, [], [:erase(box(3, 3))]) == "held correction_misfit ruling"
+  expect correct("web", grid, [], [:count]) == "held unclear_mark ruling"
 }
