@@ -3,8 +3,8 @@ import ./grid { Cell, Grid, Mark }
 import ./input { Sheet }
 import ./verdict { Reason }
 
-// A ruling is one of these too. Only a reviewer can hold, and only a ruling can count.
-pub type Correction = mark(Mark) | erase(Mark) | layout(Text) | invalid | hold | count
+// A ruling is one of these too. Only a reviewer can hold, and only a ruling has the last two.
+pub type Correction = mark(Mark) | erase(Mark) | layout(Text) | invalid | hold | grid(Grid) | count
 
 pub data Corrections { by_ballot: Map<Text, List<Correction>> = Map() }
 
@@ -26,6 +26,14 @@ fn parse_mark(sheet: Sheet) -> Mark {
   Mark { row: parse_position(sheet, "row"), rank: parse_position(sheet, "rank") }
 }
 
+const grid_symbols = ascii_set("xX./")
+
+fn parse_grid(sheet: Sheet) -> Grid {
+  text = sheet.required("grid")
+  if text.bytes.all(symbol => grid_symbols.has(symbol)) { return Grid.parse(text) }
+  fail sheet.mistake("grid may have only x, X, . and /")
+}
+
 pub fn parse_row(sheet: Sheet, actions: [Str], detail_columns: [Str]) -> Correction {
   action = sheet.required("action").lower_ascii()
   if not actions.has(action) {
@@ -39,16 +47,17 @@ pub fn parse_row(sheet: Sheet, actions: [Str], detail_columns: [Str]) -> Correct
     "layout" => :layout(sheet.required("layout"))
     "invalid" => :invalid
     "hold" => :hold
+    "grid" => :grid(parse_grid(sheet))
     "count" => :count
     else => panic("each action that a file allows is listed here")
   }
 
   // "invalid" with a row may have been meant for one mark, and not for the whole ballot.
   for column in detail_columns {
-    is_used = if column == "layout" {
-      correction is :layout(_)
-    } else {
-      correction is :mark(_) | :erase(_)
+    is_used = match column {
+      "layout" => correction is :layout(_)
+      "grid" => correction is :grid(_)
+      else => correction is :mark(_) | :erase(_)
     }
 
     if not is_used and not sheet.cell(column).is_empty() {
@@ -77,6 +86,7 @@ pub fn Correction.reason(self) -> Reason? {
     :layout(_) => :reviewer_layout
     :invalid => :reviewer_invalid
     :hold => :reviewer_hold
+    :grid(_) => :reviewer_grid
     :count => none
   }
 }
@@ -87,6 +97,7 @@ fn Correction.contradicts(self, other: Correction) -> Bool {
     :erase(place) => other == :mark(place)
     :layout(name) => other is :layout(another) and another != name
     :invalid | :hold => other != self
+    :grid(_) => other is :mark(_) | :erase(_) | :grid(_) and other != self
     :count => false
   }
 }
@@ -95,7 +106,7 @@ fn Correction.fits(self, grid: Grid) -> Bool {
   match self {
     :mark(place) => grid.cell(place) is not none
     :erase(place) => grid.cell(place) is some(:marked | :unclear)
-    :layout(_) | :invalid | :hold | :count => true
+    :layout(_) | :invalid | :hold | :grid(_) | :count => true
   }
 }
 
@@ -110,6 +121,9 @@ pub spec fn can_apply(grid: Grid, changes: [Correction]) -> Bool {
       }
       :invalid => every other in changes { other is :invalid }
       :hold => false
+      :grid(given) => every other in changes {
+        other is not :mark(_) | :erase(_) and if other is :grid(another) { another == given }
+      }
       :count => true
     }
   }
@@ -138,13 +152,26 @@ fn corrected_cell(entered: Cell, place: Mark, changes: [Correction]) -> Cell {
   }
 }
 
+// A mark was given in this box, by itself or as part of a new grid.
+pub spec fn is_given(place: Mark, changes: [Correction]) -> Bool {
+  changes.has(:mark(place))
+    or any change in changes { change is :grid(given) and given.has_mark(place) }
+}
+
+// There's a new grid, and it has no mark in this box.
+pub spec fn is_left_out(place: Mark, changes: [Correction]) -> Bool {
+  any change in changes { change is :grid(given) and not given.has_mark(place) }
+}
+
 pub fn corrected_grid(entered: Grid, changes: [Correction]) -> Grid {
-  claim every place: Mark {
+  spec is_replaced = any change in changes { change is :grid(_) }
+  claim if is_replaced { changes.has(:grid(result)) }
+  claim is_replaced or every place: Mark {
     result.cell(place) == entered.cell(place).map(cell => corrected_cell(cell, place, changes))
   }
 
   // Reviewers change only the boxes that they name, and an unclear box stays so until they do.
-  claim every place: Mark {
+  claim is_replaced or every place: Mark {
     is_named = changes.has(:mark(place)) or changes.has(:erase(place))
     if is_named {
       result.cell(place) != :unclear
@@ -156,9 +183,15 @@ pub fn corrected_grid(entered: Grid, changes: [Correction]) -> Grid {
   claim if can_apply(entered, changes) {
     every place: Mark {
       result.has_mark(place)
-        == (changes.has(:mark(place))
-          or (entered.has_mark(place) and not changes.has(:erase(place))))
+        == (is_given(place, changes)
+          or (entered.has_mark(place)
+            and not changes.has(:erase(place))
+            and not is_left_out(place, changes)))
     }
+  }
+
+  for change in changes {
+    if change is :grid(given) { return given }
   }
 
   rows = List.filled_by(entered.rows.size, row => {

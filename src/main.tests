@@ -361,3 +361,58 @@ test "a ruling that nobody signed, or that could mean either copy, stops the run
     expect run_with_rulings() == refusal(2, "rulings.csv: line 2: {message}")
   })
 }
+
+test "a ruling replaces a grid, and the marks of both are accounted for" with scenarios {
+  with_tool(() => {
+    write_small_contest()
+    write_file(
+      "ballots.csv",
+      """
+        batch,ballot,layout,grid
+        one,G1,A,x../.x
+        two,G2,A,x../.../...
+        three,G3,A,x../.x
+        four,G4,A,?../...
+        five,G5,A,x.
+        six,G6,A,x..
+        """,
+    )
+    write_file(
+      "corrections.csv",
+      """
+        ballot,action,row,rank
+        G1,mark,9,9
+        """,
+    )
+    write_file(
+      "rulings.csv",
+      """
+        ballot,action,row,rank,layout,grid,by
+        G1,grid,,,,x../.../.X.,RO
+        G2,grid,,,,x../...,RO
+        G3,grid,,,,x../.x./...,RO
+        G3,mark,1,1,,,RO
+        G4,grid,,,,.../.../...,RO
+        G5,grid,,,,x./../.x,RO
+        G5,layout,,,B,,RO
+        G6,grid,,,,x../x../...,RO
+        """,
+    )
+    outcome = run_with_rulings("--corrections corrections.csv")
+    expect outcome.exit_code == 1
+    expect outcome.stdout.lines()[1..] == [
+      "one                 1         1      0        0     0",
+      "two                 1         0      0        0     1",
+      "three               1         0      0        0     1",
+      "four                1         0      1        0     0",
+      "five                1         1      0        0     0",
+      "six                 1         0      0        1     0",
+      "all batches         6         2      1        1     2",
+    ]
+    expect lines_of("out/reconciliation.csv").last() == "all batches,6,2,1,1,2,0,8,3,4,4,3"
+    expect lines_of("out/private/discards.csv")[1..] == [
+      "one,G1,2,2,Bo,reviewer_grid", "four,G4,1,1,Ann,reviewer_grid", "six,G6,1,1,Ann,tie",
+      "six,G6,2,1,Bo,tie",
+    ]
+  })
+}

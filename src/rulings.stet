@@ -16,6 +16,7 @@ fn overrules(ruling: Correction, review: Correction) -> Bool {
     :mark(place) | :erase(place) => review == :mark(place) or review == :erase(place)
     :layout(_) => review is :layout(_)
     :invalid => true
+    :grid(_) => review is :mark(_) | :erase(_)
     :count => review is :hold | :invalid
     :hold => false
   }
@@ -24,10 +25,12 @@ fn overrules(ruling: Correction, review: Correction) -> Bool {
 // The same table, from the correction's side.
 pub spec fn is_overruled(review: Correction, ruled: [Correction]) -> Bool {
   ruled.has(:invalid) or match review {
-    :mark(place) | :erase(place) => ruled.has(:mark(place)) or ruled.has(:erase(place))
+    :mark(place) | :erase(place) => ruled.has(:mark(place))
+      or ruled.has(:erase(place))
+      or any ruling in ruled { ruling is :grid(_) }
     :layout(_) => any ruling in ruled { ruling is :layout(_) }
     :invalid | :hold => ruled.has(:count)
-    :count => false
+    :grid(_) | :count => false
   }
 }
 
@@ -42,8 +45,8 @@ pub fn remaining(reviews: [Correction], ruled: [Correction]) -> List<Correction>
   reviews.filter(review => not ruled.any(ruling => overrules(ruling, review)))
 }
 
-const actions: [Str] = ["mark", "erase", "layout", "invalid", "count"]
-const detail_columns: [Str] = ["row", "rank", "layout"]
+const actions: [Str] = ["mark", "erase", "layout", "invalid", "grid", "count"]
+const detail_columns: [Str] = ["row", "rank", "layout", "grid"]
 const naming_columns: [Str] = ["ballot", "batch", "entered_layout", "entered_grid"]
 
 // A cell for each of the naming columns. An empty one fits any ballot.

@@ -1,4 +1,4 @@
-import ./grid { Mark }
+import ./grid { Grid, Mark }
 import ./input { BadInput }
 import ./samples { ballot }
 
@@ -27,6 +27,8 @@ test "each action is read, and a row with none is passed over" {
     9,,1,1,,,
     1,layout,,,B,,RO
     1,invalid,,,,,RO
+    1,grid,,,,X./.x,RO
+    1,grid,,,,x./.X,RO
     1,count,,,,,RO
     1,count,,,,,Deputy
     """
@@ -35,6 +37,7 @@ test "each action is read, and a row with none is passed over" {
     :erase(Mark { row: 1, rank: 1 }),
     :layout("B"),
     :invalid,
+    :grid(Grid.parse("x./.x")),
     :count,
   ]
 }
@@ -44,7 +47,12 @@ test "a ruling that can't be understood stops the run" {
     ("9,count,,,,,RO", `this matches no ballot "9"`),
     (",count,,,,,RO", "ballot is empty"),
     ("1,count,,,,, ", "by is empty"),
-    ("1,hold,,,,,RO", "action must be mark, erase, layout, invalid or count"),
+    ("1,hold,,,,,RO", "action must be mark, erase, layout, invalid, grid or count"),
+    ("1,grid,,,,,RO", "grid is empty"),
+    ("1,grid,,,,x./.?,RO", "grid may have only x, X, . and /"),
+    ("1,grid,,,,x. / .x,RO", "grid may have only x, X, . and /"),
+    ("1,grid,,,B,x.,RO", "grid takes no layout"),
+    ("1,count,,,,x.,RO", "count takes no grid"),
     ("1,invalid,1,1,,,RO", "invalid takes no row"),
     ("1,count,,,B,,RO", "count takes no layout"),
   )

@@ -90,8 +90,9 @@ fn settle(
   claim result.layout == ballot.layout or changes.has(:layout(result.layout))
   claim every i, mark in result.verdict.ranked {
     printed_at(contest, result.layout, mark.row) == result.ranking[i]
-      and (Grid.parse(ballot.grid).cell(mark) == :marked or changes.has(:mark(mark)))
+      and (Grid.parse(ballot.grid).cell(mark) == :marked or corrections.is_given(mark, changes))
       and not changes.has(:erase(mark))
+      and not corrections.is_left_out(mark, changes)
   }
 
   // Each mark that was entered is exported, discarded or held, exactly once.
@@ -107,7 +108,7 @@ fn settle(
   // The only other marks are those that reviewers added, and each of them is listed once too.
   claim every mark: Mark {
     if not Grid.parse(ballot.grid).has_mark(mark) {
-      result.verdict.times_listed(mark) == Int(is_corrected and changes.has(:mark(mark)))
+      result.verdict.times_listed(mark) == Int(is_corrected and corrections.is_given(mark, changes))
     }
   }
 
@@ -155,6 +156,7 @@ fn settle(
   claim every discard in result.verdict.discards {
     match discard.reason {
       :reviewer_erase => is_corrected and changes.has(:erase(discard.mark))
+      :reviewer_grid => is_corrected and corrections.is_left_out(discard.mark, changes)
       :reviewer_invalid => is_voided
       else => is_ruled and paper.justifies(discard)
     }
@@ -185,16 +187,22 @@ fn settle(
     )
   }
 
-  erased = marks.filter(mark => in_force.has(:erase(mark)))
-  found.discards += verdict.discard_all(erased, :reviewer_erase)
+  removed = marks.filter(mark => grid.cell(mark) is none | some(:empty))
+  is_replaced = in_force.any(change => change is :grid(_))
+  found.discards += verdict.discard_all(
+    removed,
+    if is_replaced { :reviewer_grid } else { :reviewer_erase },
+  )
   for change in in_force {
     if change.reason() is some(reason) { found.reasons.push_unique(reason) }
   }
 
   if not ruled.is_empty() { found.reasons.push(:ruling) }
 
-  marks_added = grid.marks().count(mark => entered.cell(mark) == :empty)
-  proof found.sizes_add_up(marks + grid.marks().filter(mark => entered.cell(mark) == :empty))
+  marks_added = grid.marks().count(mark => entered.cell(mark) is none | some(:empty))
+  proof found.sizes_add_up(
+    marks + grid.marks().filter(mark => entered.cell(mark) is none | some(:empty))
+  )
   ranking = found.ranked.map(mark => contest.layouts[layout].candidate(mark.row))
   Decision { ballot, layout, marks_entered: marks.size, marks_added, verdict: found, ranking }
 }

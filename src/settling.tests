@@ -93,3 +93,16 @@ test "rulings conflict and misfit as corrections do, and a count doesn't bypass 
   expect correct("web", grid, [], [:erase(box(3, 3))]) == "held correction_misfit ruling"
   expect correct("web", grid, [], [:count]) == "held unclear_mark ruling"
 }
+
+fn new_grid(text: Str) -> Correction { :grid(Grid.parse(text)) }
+
+test "a new grid overrules marks and erasures, and conflicts with rulings on the boxes" {
+  mended = new_grid(".x./x../...")
+  expect correct("web", "x?", [:mark(box(9, 9)), :erase(box(2, 1))], [mended])
+    == "exported C B reviewer_grid ruling"
+  expect correct("web", "x../.../...", [], [new_grid("x")])
+    == "held wrong_shape reviewer_grid ruling"
+
+  other = each(new_grid("x../.../..."), Correction.mark(box(1, 2)), Correction.erase(box(1, 1)))
+  expect correct("web", "x?", [], [mended, other]) == "held corrections_conflict ruling"
+}

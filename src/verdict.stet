@@ -23,6 +23,7 @@ pub table Reason       | meaning: Str {
   reviewer_hold        | "a reviewer held the ballot"
   corrections_conflict | "the corrections contradict each other"
   correction_misfit    | "a correction is outside the grid or erases an empty box"
+  reviewer_grid        | "a ruling replaced the grid"
   ruling               | "a ruling of the returning officer matches the ballot"
 }
 
