@@ -416,3 +416,44 @@ test "a ruling replaces a grid, and the marks of both are accounted for" with sc
     ]
   })
 }
+
+test "a ruling says which copy of a double vote counts" with scenarios {
+  with_tool(() => {
+    write_small_contest()
+    write_file(
+      "ballots.csv",
+      """
+        batch,ballot,layout,grid
+        paper,M1,A,x../.x./...
+        paper,M2,A,x../.../...
+        paper,M3,A,x../.../...
+        online,M1,B,x./.x/..
+        online,M4,B,../../..
+        online,M4,B,x./../..
+        """,
+    )
+    write_file(
+      "rulings.csv",
+      """
+        ballot,action,batch,entered_grid,by
+        M1,count,online,,RO
+        M4,count,,x./../..,RO
+        """,
+    )
+    outcome = run_with_rulings()
+    expect outcome.exit_code == 0
+    expect outcome.stdout.lines()[1..] == [
+      "paper               3         2      0        1     0",
+      "online              3         2      0        1     0",
+      "all batches         6         4      0        2     0",
+    ]
+    expect lines_of("out/rules.csv").last_items(3).map(line => line.cut_last(',').0)
+      == ["reviewer_grid,,0,0,0,0,0,0", "superseded,,2,0,0,2,0,2", "ruling,,2,2,0,0,0,0"]
+    expect lines_of("out/private/exceptions.csv")[1..] == [
+      "paper,M1,invalid,superseded", "online,M1,exported,ruling", "online,M4,invalid,superseded",
+      "online,M4,exported,ruling",
+    ]
+    expect lines_of("out/private/discards.csv")[1..]
+      == ["paper,M1,1,1,Ann,superseded", "paper,M1,2,2,Bo,superseded"]
+  })
+}

@@ -1,6 +1,7 @@
 // Decides what becomes of each ballot.
 import ./ballots { Ballot }
 import ./contest { Candidate, Contest }
+import ./copies { Standing }
 import ./corrections { Correction, Corrections }
 import ./grid { Grid, Mark }
 import ./promises { Paper }
@@ -55,8 +56,18 @@ fn judge(contest: Contest, layout_name: Str, grid: Grid) -> Verdict {
   reading.apply_rules(marks, contest.withdrawn_rows(layout), contest.rules)
 }
 
-fn hold_as_entered(ballot: Ballot, marks: [Mark], ruled: [Correction], reason: Reason) -> Decision {
-  var found = verdict.hold(marks, reason)
+fn leave_as_entered(
+  ballot: Ballot,
+  marks: [Mark],
+  ruled: [Correction],
+  reason: Reason,
+) -> Decision {
+  var found = if reason is :superseded {
+    verdict.invalidate(marks, reason)
+  } else {
+    verdict.hold(marks, reason)
+  }
+
   if not ruled.is_empty() { found.reasons.push(:ruling) }
   Decision {
     ballot,
@@ -68,12 +79,27 @@ fn hold_as_entered(ballot: Ballot, marks: [Mark], ruled: [Correction], reason: R
   }
 }
 
+// Says why a copy is left as it was entered, with none of its corrections or rulings applied.
+fn reason_to_set_aside(
+  standing: Standing,
+  remaining: [Correction],
+  ruled: [Correction],
+) -> Reason? {
+  match standing {
+    :sole => none
+    :stands if remaining.is_empty() => none  // A correction may have been meant for another copy.
+    :undecided if ruled.has(:invalid) and ruled.all(ruling => ruling is :invalid) => none
+    :stands | :undecided => :duplicate_id
+    :superseded => :superseded
+  }
+}
+
 fn settle(
   contest: Contest,
   ballot: Ballot,
   reviews: [Correction],
   ruled: [Correction],
-  is_duplicate: Bool,
+  standing: Standing,
 ) -> Decision {
   spec changes = rulings.remaining(reviews, ruled) + ruled
   claim result.ballot == ballot
@@ -101,9 +127,21 @@ fn settle(
     if Grid.parse(ballot.grid).has_mark(mark) { result.verdict.times_listed(mark) == 1 }
   }
 
-  // A duplicate is held, and so is a ballot whose corrections can't be applied.
-  spec is_corrected = not is_duplicate and corrections.can_apply(Grid.parse(ballot.grid), changes)
-  claim is_corrected or result.verdict.outcome is :held
+  // A superseded copy is invalid. One that the rulings don't settle is held, and so is a ballot
+  // whose corrections and rulings can't be applied.
+  spec is_admitted = match standing {
+    :sole => true
+    :stands => every review in reviews { rulings.is_overruled(review, ruled) }
+    :superseded => false
+    :undecided => ruled.size > 0 and every ruling in ruled { ruling is :invalid }
+  }
+
+  spec is_corrected = is_admitted and corrections.can_apply(Grid.parse(ballot.grid), changes)
+  claim if standing is :superseded {
+    result.verdict.outcome is :invalid
+  } else {
+    is_corrected or result.verdict.outcome is :held
+  }
 
   // The only other marks are those that reviewers added, and each of them is listed once too.
   claim every mark: Mark {
@@ -152,23 +190,27 @@ fn settle(
   // A mark is held only with its ballot.
   claim result.verdict.outcome is :held or result.verdict.held.size == 0
 
-  // Only a reviewer or a supplied rule discards a mark, and the reason is true of it.
+  // Only a reviewer, a ruling or a supplied rule discards a mark, and the reason is true of it.
   claim every discard in result.verdict.discards {
     match discard.reason {
       :reviewer_erase => is_corrected and changes.has(:erase(discard.mark))
       :reviewer_grid => is_corrected and corrections.is_left_out(discard.mark, changes)
       :reviewer_invalid => is_voided
+      :superseded => standing is :superseded
       else => is_ruled and paper.justifies(discard)
     }
   }
 
   entered = Grid.parse(ballot.grid)
   marks = entered.marks()
-  if is_duplicate { return hold_as_entered(ballot, marks, ruled, :duplicate_id) }
+  remaining = rulings.remaining(reviews, ruled)
+  if reason_to_set_aside(standing, remaining, ruled) is some(reason) {
+    return leave_as_entered(ballot, marks, ruled, reason)
+  }
 
-  in_force = rulings.remaining(reviews, ruled) + ruled
+  in_force = remaining + ruled
   if corrections.reason_to_hold(entered, in_force) is some(reason) {
-    return hold_as_entered(ballot, marks, ruled, reason)
+    return leave_as_entered(ballot, marks, ruled, reason)
   }
 
   grid = corrections.corrected_grid(entered, in_force)
@@ -214,30 +256,13 @@ pub proof fn labels_are_ignored(
   renamed: Ballot,
   reviews: [Correction],
   ruled: [Correction],
-  is_duplicate: Bool,
+  standing: Standing,
 ) {
   require renamed.layout == ballot.layout and renamed.grid == ballot.grid
 
-  spec one = settle(contest, ballot, reviews, ruled, is_duplicate)
-  spec other = settle(contest, renamed, reviews, ruled, is_duplicate)
+  spec one = settle(contest, ballot, reviews, ruled, standing)
+  spec other = settle(contest, renamed, reviews, ruled, standing)
   claim one.verdict.outcome == other.verdict.outcome and one.ranking == other.ranking
-}
-
-fn count_ids(ballots: [Ballot]) -> Map<Text, Int> {
-  claim every ballot in ballots {
-    result.get(ballot.id) == ballots.count(other => other.id == ballot.id)
-  }
-
-  var copies = Map<Text, Int>()
-  for at, ballot in ballots {
-    invariant every id: Text {
-      (copies.get(id) else 0) == ballots[..at].count(other => other.id == id)
-    }
-
-    copies.increment(ballot.id)
-  }
-
-  copies
 }
 
 pub fn settle_all(
@@ -248,18 +273,13 @@ pub fn settle_all(
 ) -> List<Decision> {
   claim result.size == ballots.size
   claim every i, ballot in ballots {
-    is_duplicate = ballots.count(other => other.id == ballot.id) > 1
-    result[i] == settle(contest, ballot, reviewed.of(ballot.id), ruled.of(ballot), is_duplicate)
+    standing = copies.standings(ballots, ruled)[i]
+    result[i] == settle(contest, ballot, reviewed.of(ballot.id), ruled.of(ballot), standing)
   }
 
-  copies = count_ids(ballots)
-  ballots.map(
-    ballot => settle(
-      contest,
-      ballot,
-      reviewed.of(ballot.id),
-      ruled.of(ballot),
-      copies[ballot.id] > 1,
-    )
-  )
+  standings = copies.standings(ballots, ruled)
+  List.filled_by(ballots.size, at => {
+    ballot = ballots[at]
+    settle(contest, ballot, reviewed.of(ballot.id), ruled.of(ballot), standings[at])
+  })
 }

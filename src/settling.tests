@@ -106,3 +106,42 @@ test "a new grid overrules marks and erasures, and conflicts with rulings on the
   other = each(new_grid("x../.../..."), Correction.mark(box(1, 2)), Correction.erase(box(1, 1)))
   expect correct("web", "x?", [], [mended, other]) == "held corrections_conflict ruling"
 }
+
+const north = ballot("1", "web", "x../.../...")
+const south = ballot("1", "web", ".../x../...", "south")
+
+// Settles a copy from the north, and two from the south that are alike.
+fn rule_on_copies(
+  on_north: [Correction],
+  on_south: [Correction],
+  reviews: [Correction] = [],
+) -> List<Text> {
+  var reviewed = Corrections {}, ruled = Rulings {}
+  reviewed.by_ballot["1"] = reviews
+  ruled.by_copy[north] = on_north
+  ruled.by_copy[south] = on_south
+  decide([north, south, south], reviewed, ruled)
+}
+
+test "the first copy that's ruled count stands, and the others' rulings aren't applied" {
+  expect rule_on_copies([:mark(box(2, 2))], [:count])
+    == ["invalid superseded ruling", "exported C ruling", "invalid superseded ruling"]
+  expect rule_on_copies([:count, :invalid], [])
+    == ["held corrections_conflict ruling", "invalid superseded", "invalid superseded"]
+}
+
+test "the standing copy is held until its own rulings overrule every correction" {
+  reviews: List<Correction> = [:hold, :mark(box(2, 2))]
+  expect rule_on_copies([:count], [:invalid], reviews)[..2]
+    == ["held duplicate_id ruling", "invalid superseded ruling"]
+  expect rule_on_copies([:count, :mark(box(2, 2))], [], reviews)[0]
+    == "exported B C reviewer_mark ruling"
+}
+
+test "when no copy stands, only those that are ruled just invalid aren't held" {
+  held = "held duplicate_id ruling"
+  voided = "invalid reviewer_invalid ruling"
+  expect rule_on_copies([:count], [:count]) == [held, held, held]
+  expect rule_on_copies([], [:invalid], [:hold]) == ["held duplicate_id", voided, voided]
+  expect rule_on_copies([:invalid], [:invalid, :layout("A")]) == [voided, held, held]
+}

@@ -24,6 +24,7 @@ pub table Reason       | meaning: Str {
   corrections_conflict | "the corrections contradict each other"
   correction_misfit    | "a correction is outside the grid or erases an empty box"
   reviewer_grid        | "a ruling replaced the grid"
+  superseded           | "another ballot with the same identifier stands"
   ruling               | "a ruling of the returning officer matches the ballot"
 }
 
