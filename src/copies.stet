@@ -26,13 +26,18 @@ fn count_ids(ballots: [Ballot]) -> Map<Text, Int> {
 }
 
 // The copies of one identifier, and the result, are positions in `ballots`.
-fn standing_copy(ballots: [Ballot], copies: [Int], ruled: Rulings) -> Int? {
+fn standing_copy(ballots: [Ballot], copies: [Int], ruled: Rulings, preferred: [Text]) -> Int? {
   counted = copies.filter(at => ruled.of(ballots[at]).has(:count))
-  first = try counted.min()
-  if counted.all(at => ballots[at] == ballots[first]) { first } else { none }
+  if counted.min() is some(first) {
+    return if counted.all(at => ballots[at] == ballots[first]) { first } else { none }
+  }
+
+  batch = try preferred.first_where(listed => copies.any(at => ballots[at].batch == listed))
+  [only] = copies.filter(at => ballots[at].batch == batch) else return none
+  only
 }
 
-pub fn standings(ballots: [Ballot], ruled: Rulings) -> List<Standing> {
+pub fn standings(ballots: [Ballot], ruled: Rulings, preferred: [Text]) -> List<Standing> {
   counts = count_ids(ballots)
   var shared = Map<Text, List<Int>>()
   for at, ballot in ballots {
@@ -41,7 +46,7 @@ pub fn standings(ballots: [Ballot], ruled: Rulings) -> List<Standing> {
 
   var chosen = Map<Text, Int>()
   for id, copies in shared {
-    if standing_copy(ballots, copies, ruled) is some(at) { chosen[id] = at }
+    if standing_copy(ballots, copies, ruled, preferred) is some(at) { chosen[id] = at }
   }
 
   List.filled_by(ballots.size, at => match chosen.get(ballots[at].id) {

@@ -84,6 +84,12 @@ fn run(options: Options) -> u8 {
     counts = read_input(file, text => reconciliation.with_manifest(counts, manifest.parse(text)))
   }
 
+  // A misspelled batch is refused, or a later one's copies would stand in place of its own.
+  if election.rules.preferred_batches.first_where(name => not counts.batches.has(name))
+      is some(name) {
+    fail bad_input("{options.contest}: preferred_batches has \"{name}\", which isn't a batch")
+  }
+
   results.save(options.out.path(), election, decisions, counts) catch e {
     why = if e.code == "exists" { "it already exists, so name a new folder" } else { "{e}" }
     return report(:not_saved, "can't save {options.out}: {why}")

@@ -1,4 +1,5 @@
 // These tests run the real main on a simulated machine.
+import json
 import server/scenarios {
   CommandResult, check_all_or_nothing, check_concurrent, read_file, run_command, write_file,
 }
@@ -273,14 +274,20 @@ test "two runs at once don't mix their results" with scenarios {
   )
 }
 
-fn write_small_contest() {
+fn write_small_contest(preferred: List<Text> = []) {
+  more: Text = if preferred.is_empty() {
+    ""
+  } else {
+    ", \"preferred_batches\": {json.encode(preferred)}"
+  }
+
   write_file(
     "contest.json",
     """
       \{"title": "Leader", "candidates": ["Ann", "Bo", "Cy"],
        "layouts": \{"A": \{"ranks": 3, "rows": ["Ann", "Bo", "Cy"]},
                     "B": \{"ranks": 2, "rows": ["Cy", "Bo", "Ann"]}},
-       "rules": \{"tie": "invalid", "skipped_rank": "skip", "repeated_name": "skip"}}
+       "rules": \{"tie": "invalid", "skipped_rank": "skip", "repeated_name": "skip"{more}}}
       """,
   )
 }
@@ -455,5 +462,101 @@ test "a ruling says which copy of a double vote counts" with scenarios {
     ]
     expect lines_of("out/private/discards.csv")[1..]
       == ["paper,M1,1,1,Ann,superseded", "paper,M1,2,2,Bo,superseded"]
+  })
+}
+
+test "with no count, a lone copy in the earliest preferred batch stands" with scenarios {
+  with_tool(() => {
+    write_small_contest(["online", "post"])
+    write_file(
+      "ballots.csv",
+      """
+        batch,ballot,layout,grid
+        hall,M1,A,x../.../...
+        hall,M2,A,x../.../...
+        hall,M4,A,x../.../...
+        post,M1,A,.x./x../...
+        post,M3,A,x../.../...
+        post,M4,A,.../x../...
+        online,M1,B,../../..
+        online,M2,B,x./../..
+        online,M3,B,x./../..
+        online,M3,B,../x./..
+        """,
+    )
+    write_file(
+      "rulings.csv",
+      """
+        ballot,action,batch,by
+        M2,count,hall,RO
+        """,
+    )
+    outcome = run_with_rulings()
+    expect outcome.exit_code == 1
+    expect outcome.stdout.lines()[1..] == [
+      "hall                3         1      0        2     0",
+      "post                3         1      0        1     1",
+      "online              4         0      1        1     2",
+      "all batches        10         2      1        4     3",
+    ]
+  })
+}
+
+test "a preferred copy is held for its corrections, and others can be voided" with scenarios {
+  with_tool(() => {
+    write_small_contest(["online"])
+    write_file(
+      "ballots.csv",
+      """
+        batch,ballot,layout,grid
+        hall,M1,A,x../.?./...
+        hall,M2,A,x../.../...
+        online,M1,B,x./../..
+        online,M2,B,x./.?/..
+        north,M3,A,x../.../...
+        south,M3,A,x../.../...
+        east,M4,A,x../.../...
+        east,M4,A,.../x../...
+        """,
+    )
+    write_file(
+      "corrections.csv",
+      """
+        ballot,action,row,rank
+        M1,mark,2,2
+        M2,mark,2,2
+        """,
+    )
+    write_file(
+      "rulings.csv",
+      """
+        ballot,action,batch,entered_grid,row,rank,by
+        M2,mark,online,,2,2,RO
+        M3,invalid,north,,,,RO
+        M4,count,,x../.../...,,,RO
+        M4,count,,.../x../...,,,RO
+        """,
+    )
+    outcome = run_with_rulings("--corrections corrections.csv")
+    expect outcome.exit_code == 1
+    expect outcome.stdout.lines()[1..] == [
+      "hall                2         0      0        2     0",
+      "online              2         1      0        0     1",
+      "north               1         0      0        1     0",
+      "south               1         0      0        0     1",
+      "east                2         0      0        0     2",
+      "all batches         8         1      0        3     4",
+    ]
+  })
+}
+
+test "a preferred batch has to be named by a ballot or the manifest" with scenarios {
+  with_tool(() => {
+    write_small_contest(["hall", "post"])
+    write_file("ballots.csv", "batch,ballot,layout,grid\nhall,M1,A,x../.../...\n")
+    write_file("manifest.csv", "batch,received\nhall,1\npost,0\n")
+    expect run_command("contest.json ballots.csv --out out")
+      == refusal(2, `contest.json: preferred_batches has "post", which isn't a batch`)
+    expect run_command("contest.json ballots.csv --manifest manifest.csv --out out").exit_code == 0
   })
 }

@@ -32,6 +32,7 @@ pub data Rules {
   repeated_name: Action? = none,
   withdrawal: Action? = none,
   order: Order? = none,
+  preferred_batches: List<Text> = [],  // whose copy of an identifier stands, earliest first
 }
 
 pub fn Rules.action(self, fault: Fault) -> Action? {

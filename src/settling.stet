@@ -273,11 +273,11 @@ pub fn settle_all(
 ) -> List<Decision> {
   claim result.size == ballots.size
   claim every i, ballot in ballots {
-    standing = copies.standings(ballots, ruled)[i]
+    standing = copies.standings(ballots, ruled, contest.rules.preferred_batches)[i]
     result[i] == settle(contest, ballot, reviewed.of(ballot.id), ruled.of(ballot), standing)
   }
 
-  standings = copies.standings(ballots, ruled)
+  standings = copies.standings(ballots, ruled, contest.rules.preferred_batches)
   List.filled_by(ballots.size, at => {
     ballot = ballots[at]
     settle(contest, ballot, reviewed.of(ballot.id), ruled.of(ballot), standings[at])
