@@ -1,4 +1,5 @@
 // These tests run the real main on a simulated machine.
+import csv
 import json
 import server/scenarios {
   CommandResult, check_all_or_nothing, check_concurrent, read_file, run_command, write_file,
@@ -22,6 +23,11 @@ fn with_tool(scene: fn()) {
 fn lines_of(path: Str) -> List<Text> {
   text = read_file(path) else panic("the file was written")
   text.trim_prefix("\u{feff}").lines().map(line => copy line)
+}
+
+// Leaves out the quotes that a spreadsheet's rows get when a cell starts with a symbol.
+fn rows_of(path: Str) -> List<Text> {
+  csv.rows(lines_of(path).join("\n"), ',').map(row => row.join(","))
 }
 
 fn refusal(exit_code: u8, message: Str) -> CommandResult {
@@ -558,5 +564,69 @@ test "a preferred batch has to be named by a ballot or the manifest" with scenar
     expect run_command("contest.json ballots.csv --out out")
       == refusal(2, `contest.json: preferred_batches has "post", which isn't a batch`)
     expect run_command("contest.json ballots.csv --manifest manifest.csv --out out").exit_code == 0
+  })
+}
+
+test "held.csv, filled in, works as a rulings file, and then lists what's left" with scenarios {
+  with_tool(() => {
+    write_small_contest()
+    write_file(
+      "ballots.csv",
+      """
+        batch,ballot,layout,grid
+        paper,D1,A,x../.../...
+        paper,D1,A,x../.../...
+        paper,U1,A,?../.?./...
+        online,-7f,B,x./.?/..
+        """,
+    )
+    write_file(
+      "rulings.csv",
+      """
+        \u{feff}batch,ballot,entered_layout,entered_grid,reason,candidate,row,rank,action,layout,grid,by
+        paper,D1,A,x../.../...,duplicate_id,,,,count,,,RO
+        paper,D1,A,x../.../...,duplicate_id,,,,,,,
+        paper,U1,A,?../.?./...,unclear_mark,Ann,1,1,mark,,,RO
+        paper,U1,A,?../.?./...,unclear_mark,Bo,2,2,,,,
+        online,'-7f,B,x./.?/..,unclear_mark,Bo,2,2,erase,,,RO
+        """,
+    )
+    outcome = run_with_rulings()
+    expect outcome.exit_code == 1
+    expect outcome.stdout.lines()[1..] == [
+      "paper               3         1      0        1     1",
+      "online              1         1      0        0     0",
+      "all batches         4         2      0        1     1",
+    ]
+    expect rows_of("out/private/held.csv")[1..]
+      == ["paper,U1,A,?../.?./...,unclear_mark,Bo,2,2,,,,"]
+
+    _ = run_command("contest.json ballots.csv --out before")
+    expect rows_of("before/private/held.csv") == [
+      "batch,ballot,entered_layout,entered_grid,reason,candidate,row,rank,action,layout,grid,by",
+      "paper,D1,A,x../.../...,duplicate_id,,,,,,,",
+      "paper,D1,A,x../.../...,duplicate_id,,,,,,,",
+      "paper,U1,A,?../.?./...,unclear_mark,Ann,1,1,,,,",
+      "paper,U1,A,?../.?./...,unclear_mark,Bo,2,2,,,,",
+      "online,'-7f,B,x./.?/..,unclear_mark,Bo,2,2,,,,",
+    ]
+  })
+}
+
+test "held.csv gives what was entered, but the reason and candidate after corrections"
+    with scenarios {
+  with_tool(() => {
+    write_small_contest()
+    write_file(
+      "ballots.csv",
+      "batch,ballot,layout,grid\nb,1,Z,?./../..\nb,2,A,?\nb,3,A,?../.../...\n",
+    )
+    write_file("corrections.csv", "ballot,action,layout\n1,layout,B\n3,hold,\n")
+    _ = run_command("contest.json ballots.csv --corrections corrections.csv --out out")
+    expect rows_of("out/private/held.csv")[1..] == [
+      "b,1,Z,?./../..,unclear_mark,Cy,1,1,,,,",
+      "b,2,A,?,wrong_shape,,,,,,,",
+      "b,3,A,?../.../...,reviewer_hold,,,,,,,",
+    ]
   })
 }

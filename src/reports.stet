@@ -117,3 +117,31 @@ pub fn discards_csv(contest: Contest, decisions: [Decision]) -> Text {
     }
   })
 }
+
+fn padded(row: [Text], width: Int) -> List<Text> { row + List.filled(width - row.size, "") }
+
+// The last four columns are left for the returning officer, who makes this a rulings file.
+pub fn held_csv(contest: Contest, decisions: [Decision]) -> Text {
+  header: List<Text> = [
+    "batch", "ballot", "entered_layout", "entered_grid", "reason", "candidate", "row", "rank",
+    "action", "layout", "grid", "by",
+  ]
+  spreadsheet(header, out => {
+    for decision in decisions {
+      if decision.verdict.outcome is not :held { continue }
+      ballot = decision.ballot
+      start: List<Text> = [
+        ballot.batch,
+        ballot.id,
+        ballot.layout,
+        ballot.grid,
+        decision.verdict.reasons[0].name,
+      ]
+      if decision.unclear.is_empty() { out.write_row(padded(start, header.size)) }
+      for box in decision.unclear {
+        name = contest.printed_name(decision.layout, box.row) else panic("the grid fits its layout")
+        out.write_row(padded(copy start + [name, "{box.row}", "{box.rank}"], header.size))
+      }
+    }
+  })
+}

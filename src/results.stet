@@ -60,5 +60,6 @@ pub fn save(folder: Path, contest: Contest, decisions: [Decision], counts: Recon
     tree.add_folder("private")
     add_text(edit tree, "private/exceptions.csv", reports.exceptions_csv(decisions))
     add_text(edit tree, "private/discards.csv", reports.discards_csv(contest, decisions))
+    add_text(edit tree, "private/held.csv", reports.held_csv(contest, decisions))
   })
 }

@@ -1,5 +1,6 @@
 // The returning officer's rulings: which corrections they overrule, and which ballots they match.
 import arrays
+import csv
 import ./ballots { Ballot }
 import ./corrections { Correction }
 import ./input { Sheet }
@@ -81,10 +82,28 @@ fn Finder.find(edit self, wanted: Description) -> Matches? {
   @indexes[is_filled].get(wanted)
 }
 
+// A cell from held.csv may have been given a ' to stop it running as a formula. Any cell but the
+// identifier is looked for among the copies of `id`.
+fn Finder.meaning(edit self, sheet: Sheet, column: Int, id: Str = "") -> Text {
+  cell = sheet.cell(naming_columns[column])
+  unescaped = csv.unescape_formula(cell)
+  if unescaped == cell { return unescaped }
+
+  var wanted: Description = [id, "", "", ""]
+  wanted[column] = unescaped
+  if @find(wanted) is none { return cell }
+  wanted[column] = cell
+  if @find(wanted) is none { return unescaped }
+  fail sheet.mistake("{naming_columns[column]} could mean \"{cell}\" or \"{unescaped}\"")
+}
+
 // Returns the position of the first ballot that the sheet's row matches.
 fn Finder.match_row(edit self, sheet: Sheet) -> Int {
-  id = sheet.required("ballot")
-  wanted: Description = arrays.map([0, 1, 2, 3], at => copy sheet.cell(naming_columns[at]))
+  _ = sheet.required("ballot")
+  id = @meaning(sheet, 0)
+  var wanted: Description = [id, "", "", ""]
+  for column in 1..wanted.size { wanted[column] = @meaning(sheet, column, id) }
+
   found = @find(wanted) else fail sheet.mistake("this matches no ballot \"{id}\"")
   if not found.are_alike {
     fail sheet.mistake(

@@ -1,6 +1,10 @@
+import unicode
+import ./corrections { Corrections }
 import ./grid { Grid, Mark }
 import ./input { BadInput }
-import ./samples { ballot }
+import ./reports
+import ./samples { ballot, sample_contest }
+import ./settling
 
 const entered: List<Ballot> = [
   ballot("1", "A", "x."),
@@ -82,4 +86,49 @@ test "a ruling that matches no copy, or unlike ones, stops the run" {
   expect matched(each("2,,,", "2,north,A,", "2,north,,x.", "2,,A,x.")) fails BadInput {
     message: `line 2: copies of "2" differ, so say which by batch, entered_layout or entered_grid`,
   }
+}
+
+test "a cell is found with or without a leading quote, unless both ways name something" {
+  odd: List<Ballot> = [ballot("-a", "=A", "@x", "+b"), ballot("'-c", "A", "x", "'+b")]
+  expect matched(each("'-a,'+b,'=A,'@x", "-a,+b,=A,@x"), odd) == [1, 0]
+  expect matched(each("''-c,''+b,,", "'-c,'+b,,"), odd) == [0, 1]
+  expect matched(each("',,,", "-a,',,"), odd[..1]) fails BadInput { .. }
+  expect matched("'-a,+b,,", odd + [ballot("'-a", "A", "x")]) fails BadInput {
+    message: `line 2: ballot could mean "'-a" or "-a"`,
+  }
+
+  expect matched("-a,'+b,A,", odd + [ballot("-a", "A", "x", "'+b")]) fails BadInput {
+    message: `line 2: batch could mean "'+b" or "+b"`,
+  }
+}
+
+const odd_pieces: List<Text> = [
+  "'",
+  "=",
+  "-",
+  "+",
+  "@",
+  ",",
+  ";",
+  "\t",
+  "\n",
+  "\r",
+  `"`,
+  " ",
+  "7",
+  "é",
+]
+
+type Piece = Int where 0 <= it < 14
+
+test "a row of held.csv matches its own ballot, whatever was entered" (pieces: [[Piece; 3]; 4]) {
+  cells = pieces.map(cell => copy unicode.trim(cell.map(at => odd_pieces[at]).join("")))
+  held = ballot("{cells[0]}1", cells[1], cells[2], "{cells[3]}b")
+  decisions = settling.settle_all(sample_contest(), [held], Corrections {}, Rulings {})
+  form = reports.held_csv(sample_contest(), decisions)
+
+  var rows = csv.rows(form, ','), filled = ""
+  (rows[1][8], rows[1][11]) = ("invalid", "RO")
+  for row in rows { csv.add_exact_row(edit filled, row, ',') }
+  expect parse_rows(filled, [held]) == [[:invalid]]
 }

@@ -16,6 +16,7 @@ pub type Decision {
   pub readonly marks_added: Int,  // by reviewers
   pub readonly verdict: Verdict,
   pub readonly ranking: List<Candidate>,  // empty unless the ballot is exported
+  pub readonly unclear: List<Mark> = [],  // empty unless the ballot is held for these boxes
 }
   claim @marks_entered + @marks_added
     == @verdict.ranked.size + @verdict.discards.size + @verdict.held.size
@@ -246,7 +247,17 @@ fn settle(
     marks + grid.marks().filter(mark => entered.cell(mark) is none | some(:empty))
   )
   ranking = found.ranked.map(mark => contest.layouts[layout].candidate(mark.row))
-  Decision { ballot, layout, marks_entered: marks.size, marks_added, verdict: found, ranking }
+  unclear =
+    found.held.filter(mark => found.reasons.has(:unclear_mark) and grid.cell(mark) == :unclear)
+  Decision {
+    ballot,
+    layout,
+    marks_entered: marks.size,
+    marks_added,
+    verdict: found,
+    ranking,
+    unclear,
+  }
 }
 
 // An identifier matters only for finding a ballot's corrections, rulings and copies.

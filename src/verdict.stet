@@ -35,7 +35,7 @@ pub data Verdict {
   ranked: List<Mark> = [],  // the exported marks, first preference first
   discards: List<Discard> = [],
   held: List<Mark> = [],
-  reasons: List<Reason> = [],  // what affected the ballot, each once
+  reasons: List<Reason> = [],  // what affected the ballot, each once, and first any that holds it
 }
 
 pub spec fn times_discarded(discards: [Discard], mark: Mark) -> Int {
