@@ -6,7 +6,10 @@ import ./verdict { Reason }
 // A ruling is one of these too. Only a reviewer can hold, and only a ruling has the last two.
 pub type Correction = mark(Mark) | erase(Mark) | layout(Text) | invalid | hold | grid(Grid) | count
 
-pub data Corrections { by_ballot: Map<Text, List<Correction>> = Map() }
+// One row of a file of corrections or rulings.
+pub data Entry { file: Text, line: Int, ballot_id: Text, change: Correction, by: Text }
+
+pub data Corrections { by_ballot: Map<Text, List<Correction>> = Map(), entries: List<Entry> = [] }
 
 pub fn Corrections.of(self, ballot_id: Str) -> [Correction] {
   if @by_ballot.get(ballot_id) is some(found) { found } else { [] }
@@ -69,13 +72,32 @@ pub fn parse_row(sheet: Sheet, actions: [Str], detail_columns: [Str]) -> Correct
 }
 
 // An unknown identifier is refused, or the ballot that was meant would be counted uncorrected.
-pub fn Corrections.add_file(edit self, text: Str, ballot_ids: Set<Text>) {
+pub fn Corrections.add_file(edit self, file: Str, text: Str, ballot_ids: Set<Text>) {
   var sheet = Sheet.open(text, ["ballot", "action"], reviewer_details)
   while sheet.next() {
     id = sheet.required("ballot")
     if not ballot_ids.has(id) { fail sheet.mistake("there's no ballot \"{id}\"") }
     correction = parse_row(sheet, reviewer_actions, reviewer_details)
     @by_ballot.get_or_insert(id, []).push_unique(correction)
+    @entries.push(Entry {
+      file,
+      line: sheet.line(),
+      ballot_id: id,
+      change: correction,
+      by: sheet.cell("reviewer"),
+    })
+  }
+}
+
+pub fn Correction.action(self) -> Str {
+  match self {
+    :mark(_) => "mark"
+    :erase(_) => "erase"
+    :layout(_) => "layout"
+    :invalid => "invalid"
+    :hold => "hold"
+    :grid(_) => "grid"
+    :count => "count"
   }
 }
 

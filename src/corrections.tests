@@ -2,7 +2,9 @@ import ./input { BadInput }
 
 fn parse_rows(rows: Str) -> Corrections {
   var all = Corrections {}
-  all.add_file("ballot,action,row,rank,layout,reviewer\n{rows}", Set.of(["1", "2", "3"]))
+  all.add_file("corrections.csv", "ballot,action,row,rank,layout,reviewer\n{rows}", Set.of([
+    "1", "2", "3",
+  ]))
   all
 }
 

@@ -65,4 +65,6 @@ pub fn Sheet.required(self, column: Str) -> Str {
   cell
 }
 
+pub fn Sheet.line(self) -> Int { @reader.line }
+
 pub fn Sheet.mistake(self, message: Str) -> BadInput { bad_input("line {@reader.line}: {message}") }

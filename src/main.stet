@@ -45,7 +45,7 @@ fn read_corrections(files: [cli.File], entered: [Ballot]) -> Corrections {
   ballot_ids = Set.of(entered.map(ballot => ballot.id))
   var reviewed = Corrections {}
   for file in files {
-    read_input(file, text => reviewed.add_file(text, ballot_ids))
+    read_input(file, text => reviewed.add_file("{file}", text, ballot_ids))
   }
 
   reviewed
@@ -53,7 +53,9 @@ fn read_corrections(files: [cli.File], entered: [Ballot]) -> Corrections {
 
 fn read_rulings(files: [cli.File], entered: [Ballot]) -> Rulings {
   var ruled = Rulings {}, finder = Finder(entered)
-  for file in files { read_input(file, text => ruled.add_file(text, edit finder)) }
+  for file in files {
+    read_input(file, text => ruled.add_file("{file}", text, edit finder))
+  }
 
   ruled
 }
@@ -63,13 +65,13 @@ fn report(exit: Exit, message: Str) -> u8 {
 }
 
 fn run(options: Options) -> u8 {
-  claim before results.save(_, _, saved, _) {
+  claim before results.save(_, _, saved, _, _, _) {
     last settling.settle_all returned settled and identical(saved, settled)
   }
 
   // Exit code 0 says that the results were saved, and that no ballot is held.
   claim if succeeds and result == 0 {
-    any results.save(_, _, _, counts) returned _ { counts.total.held == 0 }
+    any results.save(_, _, _, counts, _, _) returned _ { counts.total.held == 0 }
   }
 
   election = read_input(options.contest, text => contest.parse(text))
@@ -90,7 +92,7 @@ fn run(options: Options) -> u8 {
     fail bad_input("{options.contest}: preferred_batches has \"{name}\", which isn't a batch")
   }
 
-  results.save(options.out.path(), election, decisions, counts) catch e {
+  results.save(options.out.path(), election, decisions, counts, reviewed, ruled) catch e {
     why = if e.code == "exists" { "it already exists, so name a new folder" } else { "{e}" }
     return report(:not_saved, "can't save {options.out}: {why}")
   }

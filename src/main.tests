@@ -630,3 +630,60 @@ test "held.csv gives what was entered, but the reason and candidate after correc
     ]
   })
 }
+
+test "decisions.csv says what became of every correction and ruling" with scenarios {
+  with_tool(() => {
+    write_small_contest()
+    named = "a,1 a,2 a,3 b,3 a,4 b,4 a,5 a,5".words()
+    write_file(
+      "ballots.csv",
+      "batch,ballot,layout,grid\n" + named.map(start => "{start},A,x../.../...\n").join(""),
+    )
+    write_file(
+      "corrections.csv",
+      """
+        ballot,action,row,rank,reviewer
+        1,hold,,,JK
+        1,MARK,2,2,JK
+        1,mark,2,2,
+
+        2,hold,,,LM
+        2,erase,1,1,LM
+        3,hold,,,JK
+        3,mark,2,2,JK
+        4,hold,,,JK
+        """,
+    )
+    write_file("first.csv", "ballot,action,by\n1,count,Deputy\n")
+    write_file(
+      "rulings.csv",
+      """
+        ballot,batch,action,layout,by
+        2,,layout,A,RO
+        2,,,,
+        3,a,invalid,,RO
+        3,b,count,,RO
+        4,a,invalid,,RO
+        5,,count,,RO
+        """,
+    )
+    _ = run_with_rulings("--rulings first.csv --corrections corrections.csv")
+    expect rows_of("out/private/decisions.csv") == [
+      "file,line,ballot,action,by,status",
+      "corrections.csv,2,1,hold,JK,overruled",
+      "corrections.csv,3,1,mark,JK,applied",
+      "corrections.csv,4,1,mark,,applied",
+      "corrections.csv,6,2,hold,LM,applied",
+      "corrections.csv,7,2,erase,LM,unused",
+      "corrections.csv,8,3,hold,JK,overruled",
+      "corrections.csv,9,3,mark,JK,unused",
+      "corrections.csv,10,4,hold,JK,unused",
+      "first.csv,2,1,count,Deputy,applied",
+      "rulings.csv,2,2,layout,RO,unused",
+      "rulings.csv,4,3,invalid,RO,unused",
+      "rulings.csv,5,3,count,RO,unused",
+      "rulings.csv,6,4,invalid,RO,applied",
+      "rulings.csv,7,5,count,RO,applied",
+    ]
+  })
+}

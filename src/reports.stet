@@ -2,9 +2,12 @@
 import csv
 import unicode
 import ./contest { Contest }
+import ./corrections { Corrections }
 import ./reading { Fault, Rules }
 import ./reconciliation { Reconciliation, Tally }
+import ./rulings { Rulings }
 import ./settling { Decision }
+import ./statuses
 import ./verdict { Reason }
 
 const total_label = "all batches"
@@ -143,5 +146,14 @@ pub fn held_csv(contest: Contest, decisions: [Decision]) -> Text {
         out.write_row(padded(copy start + [name, "{box.row}", "{box.rank}"], header.size))
       }
     }
+  })
+}
+
+pub fn decisions_csv(reviewed: Corrections, ruled: Rulings, decisions: [Decision]) -> Text {
+  spreadsheet(["file", "line", "ballot", "action", "by", "status"], out => {
+    statuses.for_each(reviewed, ruled, decisions, (entry, status) => {
+      action = entry.change.action()
+      out.write_row([entry.file, "{entry.line}", entry.ballot_id, action, entry.by, status.name])
+    })
   })
 }

@@ -2,9 +2,11 @@
 import file_trees
 import system
 import ./contest { Candidate, Contest }
+import ./corrections { Corrections }
 import ./rankings { Group }
 import ./reconciliation { Reconciliation }
 import ./reports
+import ./rulings { Rulings }
 import ./settling { Decision }
 
 fn exported_groups(decisions: [Decision]) -> List<Group> {
@@ -37,7 +39,14 @@ fn add_text(edit tree: file_trees.TreeWriter, name: Str, text: Str) {
 }
 
 // The folder appears whole or not at all, and never replaces one that has anything in it.
-pub fn save(folder: Path, contest: Contest, decisions: [Decision], counts: Reconciliation) {
+pub fn save(
+  folder: Path,
+  contest: Contest,
+  decisions: [Decision],
+  counts: Reconciliation,
+  reviewed: Corrections,
+  ruled: Rulings,
+) {
   // The rankings count just the ballots that the reconciliation calls exported.
   proved require counts.total.exported == decisions.count(each => each.verdict.outcome == :exported)
   claim before add_text(_, name, text) {
@@ -61,5 +70,6 @@ pub fn save(folder: Path, contest: Contest, decisions: [Decision], counts: Recon
     add_text(edit tree, "private/exceptions.csv", reports.exceptions_csv(decisions))
     add_text(edit tree, "private/discards.csv", reports.discards_csv(contest, decisions))
     add_text(edit tree, "private/held.csv", reports.held_csv(contest, decisions))
+    add_text(edit tree, "private/decisions.csv", reports.decisions_csv(reviewed, ruled, decisions))
   })
 }

@@ -2,11 +2,13 @@
 import arrays
 import csv
 import ./ballots { Ballot }
-import ./corrections { Correction }
+import ./corrections { Correction, Entry }
 import ./input { Sheet }
 
-// Copies that are alike can't be told apart, so they share their rulings.
-pub data Rulings { by_copy: Map<Ballot, List<Correction>> = Map() }
+pub data Rulings {
+  by_copy: Map<Ballot, List<Correction>> = Map(),  // copies that are alike share their rulings
+  entries: List<(Entry, Int)> = [],  // each with the position of the first ballot that it matches
+}
 
 pub fn Rulings.of(self, ballot: Ballot) -> [Correction] {
   if @by_copy.get(ballot) is some(found) { found } else { [] }
@@ -114,13 +116,16 @@ fn Finder.match_row(edit self, sheet: Sheet) -> Int {
   found.first
 }
 
-pub fn Rulings.add_file(edit self, text: Str, edit finder: Finder) {
+pub fn Rulings.add_file(edit self, file: Str, text: Str, edit finder: Finder) {
   var sheet = Sheet.open(text, ["ballot", "action", "by"], naming_columns + detail_columns)
   while sheet.next() {
     if sheet.cell("action").is_empty() { continue }
     at = finder.match_row(sheet)
     ruling = corrections.parse_row(sheet, actions, detail_columns)
-    _ = sheet.required("by")
-    @by_copy.get_or_insert(finder.ballots[at], []).push_unique(ruling)
+    by = sheet.required("by")
+    ballot = finder.ballots[at]
+    @by_copy.get_or_insert(ballot, []).push_unique(ruling)
+    entry = Entry { file, line: sheet.line(), ballot_id: ballot.id, change: ruling, by }
+    @entries.push((entry, at))
   }
 }

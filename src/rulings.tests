@@ -18,7 +18,7 @@ const entered: List<Ballot> = [
 // Returns each ballot's rulings.
 fn parse_rows(text: Str, received: [Ballot] = entered) -> List<List<Correction>> {
   var all = Rulings {}, finder = Finder(received)
-  all.add_file(text, edit finder)
+  all.add_file("rulings.csv", text, edit finder)
   received.map(each => copy all.of(each))
 }
 

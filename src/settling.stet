@@ -17,6 +17,8 @@ pub type Decision {
   pub readonly verdict: Verdict,
   pub readonly ranking: List<Candidate>,  // empty unless the ballot is exported
   pub readonly unclear: List<Mark> = [],  // empty unless the ballot is held for these boxes
+  pub readonly overruled: List<Correction>,
+  pub readonly is_corrected: Bool,  // its rulings and other corrections, if any, were applied
 }
   claim @marks_entered + @marks_added
     == @verdict.ranked.size + @verdict.discards.size + @verdict.held.size
@@ -61,6 +63,7 @@ fn leave_as_entered(
   ballot: Ballot,
   marks: [Mark],
   ruled: [Correction],
+  overruled: [Correction],
   reason: Reason,
 ) -> Decision {
   var found = if reason is :superseded {
@@ -77,6 +80,8 @@ fn leave_as_entered(
     marks_added: 0,
     verdict: found,
     ranking: [],
+    overruled,
+    is_corrected: false,
   }
 }
 
@@ -205,13 +210,21 @@ fn settle(
   entered = Grid.parse(ballot.grid)
   marks = entered.marks()
   remaining = rulings.remaining(reviews, ruled)
+  overruled = reviews.filter(review => not remaining.has(review))
   if reason_to_set_aside(standing, remaining, ruled) is some(reason) {
-    return leave_as_entered(ballot, marks, ruled, reason)
+    // The rulings on a copy that doesn't stand aren't applied, so they overrule nothing.
+    return leave_as_entered(
+      ballot,
+      marks,
+      ruled,
+      if standing is :stands { overruled } else { [] },
+      reason,
+    )
   }
 
   in_force = remaining + ruled
   if corrections.reason_to_hold(entered, in_force) is some(reason) {
-    return leave_as_entered(ballot, marks, ruled, reason)
+    return leave_as_entered(ballot, marks, ruled, overruled, reason)
   }
 
   grid = corrections.corrected_grid(entered, in_force)
@@ -257,6 +270,8 @@ fn settle(
     verdict: found,
     ranking,
     unclear,
+    overruled,
+    is_corrected: true,
   }
 }
 

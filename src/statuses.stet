@@ -1,0 +1,43 @@
+// What became of each correction and each ruling.
+import ./corrections { Correction, Corrections, Entry }
+import ./rulings { Rulings }
+import ./settling { Decision }
+
+pub type Status = applied | overruled | unused
+
+fn status_of_correction(review: Correction, decision: Decision) -> Status {
+  if decision.overruled.has(review) { return :overruled }
+
+  holds_ballot = review is :hold and decision.verdict.reasons.has(:reviewer_hold)
+  if decision.is_corrected or holds_ballot { :applied } else { :unused }
+}
+
+// Finds the copy that stands. If none does, a correction still waits on any copy that's held.
+fn corrected_copies(reviewed: Corrections, decisions: [Decision]) -> Map<Text, Int> {
+  var positions = Map<Text, Int>()
+  for at, decision in decisions {
+    id = decision.ballot.id
+    if not reviewed.by_ballot.has(id) or decision.verdict.reasons.has(:superseded) { continue }
+    if not positions.has(id) or decision.verdict.outcome is :held { positions[id] = at }
+  }
+
+  positions
+}
+
+// Visits each correction and then each ruling, in the order that they were read.
+pub fn for_each(
+  reviewed: Corrections,
+  ruled: Rulings,
+  decisions: [Decision],
+  visit: fn(Entry, Status),
+) {
+  positions = corrected_copies(reviewed, decisions)
+  for entry in reviewed.entries {
+    visit(entry, status_of_correction(entry.change, decisions[positions[entry.ballot_id]]))
+  }
+
+  // If any of the copies that a ruling matches stands, the first one does.
+  for (entry, first_match) in ruled.entries {
+    visit(entry, if decisions[first_match].is_corrected { :applied } else { :unused })
+  }
+}
