@@ -14,18 +14,7 @@ pub fn Rulings.of(self, ballot: Ballot) -> [Correction] {
   if @by_copy.get(ballot) is some(found) { found } else { [] }
 }
 
-fn overrules(ruling: Correction, review: Correction) -> Bool {
-  match ruling {
-    :mark(place) | :erase(place) => review == :mark(place) or review == :erase(place)
-    :layout(_) => review is :layout(_)
-    :invalid => true
-    :grid(_) => review is :mark(_) | :erase(_)
-    :count => review is :hold | :invalid
-    :hold => false
-  }
-}
-
-// The same table, from the correction's side.
+// The table of rulings, from the correction's side.
 pub spec fn is_overruled(review: Correction, ruled: [Correction]) -> Bool {
   ruled.has(:invalid) or match review {
     :mark(place) | :erase(place) => ruled.has(:mark(place))
@@ -37,15 +26,28 @@ pub spec fn is_overruled(review: Correction, ruled: [Correction]) -> Bool {
   }
 }
 
-// Returns the reviewers' corrections that no ruling overrules.
-pub fn remaining(reviews: [Correction], ruled: [Correction]) -> List<Correction> {
-  claim every review: Correction {
-    result.has(review) == (reviews.has(review) and not is_overruled(review, ruled))
+pub fn overrule(ruled: [Correction], review: Correction) -> Bool {
+  claim result == is_overruled(review, ruled)
+
+  ruled.any(ruling => match ruling {
+    :mark(place) | :erase(place) => review == :mark(place) or review == :erase(place)
+    :layout(_) => review is :layout(_)
+    :invalid => true
+    :grid(_) => review is :mark(_) | :erase(_)
+    :count => review is :hold | :invalid
+    :hold => false
+  })
+}
+
+pub fn in_force(reviews: [Correction], ruled: [Correction]) -> List<Correction> {
+  claim every change: Correction {
+    result.has(change)
+      == (ruled.has(change) or (reviews.has(change) and not is_overruled(change, ruled)))
   }
 
   claim if ruled.size == 0 { result == reviews }
 
-  reviews.filter(review => not ruled.any(ruling => overrules(ruling, review)))
+  reviews.filter(review => not overrule(ruled, review)) + ruled
 }
 
 const actions: [Str] = ["mark", "erase", "layout", "invalid", "grid", "count"]

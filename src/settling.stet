@@ -17,7 +17,7 @@ pub type Decision {
   pub readonly verdict: Verdict,
   pub readonly ranking: List<Candidate>,  // empty unless the ballot is exported
   pub readonly unclear: List<Mark> = [],  // empty unless the ballot is held for these boxes
-  pub readonly overruled: List<Correction>,
+  pub readonly overruled: List<Correction> = [],
   pub readonly is_corrected: Bool,  // its rulings and other corrections, if any, were applied
 }
   claim @marks_entered + @marks_added
@@ -59,55 +59,51 @@ fn judge(contest: Contest, layout_name: Str, grid: Grid) -> Verdict {
   reading.apply_rules(marks, contest.withdrawn_rows(layout), contest.rules)
 }
 
-fn leave_as_entered(
-  ballot: Ballot,
-  marks: [Mark],
-  ruled: [Correction],
-  overruled: [Correction],
-  reason: Reason,
-) -> Decision {
-  var found = if reason is :superseded {
-    verdict.invalidate(marks, reason)
-  } else {
-    verdict.hold(marks, reason)
+// Only an admitted ballot has its corrections and rulings applied.
+type Admission = admitted | held_as_copy | superseded
+
+fn admit(standing: Standing, reviews: [Correction], ruled: [Correction]) -> Admission {
+  claim (result is :superseded) == (standing is :superseded)
+  claim (result is :admitted) == match standing {
+    :sole => true
+    :stands => every review in reviews { rulings.is_overruled(review, ruled) }
+    :superseded => false
+    :undecided => ruled.size > 0 and every ruling in ruled { ruling is :invalid }
   }
 
-  if not ruled.is_empty() { found.reasons.push(:ruling) }
+  match standing {
+    :sole => :admitted
+    // A correction may have been meant for another copy.
+    :stands if reviews.all(review => rulings.overrule(ruled, review)) => :admitted
+    :undecided if ruled.has(:invalid) and ruled.all(ruling => ruling is :invalid) => :admitted
+    :stands | :undecided => :held_as_copy
+    :superseded => :superseded
+  }
+}
+
+fn leave_as_entered(ballot: Ballot, marks: [Mark], reason: Reason) -> Decision {
   Decision {
     ballot,
     layout: ballot.layout,
     marks_entered: marks.size,
     marks_added: 0,
-    verdict: found,
+    verdict: if reason is :superseded {
+      verdict.invalidate(marks, reason)
+    } else {
+      verdict.hold(marks, reason)
+    },
     ranking: [],
-    overruled,
     is_corrected: false,
   }
 }
 
-// Says why a copy is left as it was entered, with none of its corrections or rulings applied.
-fn reason_to_set_aside(
-  standing: Standing,
-  remaining: [Correction],
-  ruled: [Correction],
-) -> Reason? {
-  match standing {
-    :sole => none
-    :stands if remaining.is_empty() => none  // A correction may have been meant for another copy.
-    :undecided if ruled.has(:invalid) and ruled.all(ruling => ruling is :invalid) => none
-    :stands | :undecided => :duplicate_id
-    :superseded => :superseded
-  }
-}
-
+// `changes` has the ballot's rulings, and the corrections that they leave.
 fn settle(
   contest: Contest,
   ballot: Ballot,
-  reviews: [Correction],
-  ruled: [Correction],
-  standing: Standing,
+  changes: [Correction],
+  admission: Admission,
 ) -> Decision {
-  spec changes = rulings.remaining(reviews, ruled) + ruled
   claim result.ballot == ballot
   claim (result.verdict.outcome is :exported) == (result.ranking.size > 0)
 
@@ -135,15 +131,9 @@ fn settle(
 
   // A superseded copy is invalid. One that the rulings don't settle is held, and so is a ballot
   // whose corrections and rulings can't be applied.
-  spec is_admitted = match standing {
-    :sole => true
-    :stands => every review in reviews { rulings.is_overruled(review, ruled) }
-    :superseded => false
-    :undecided => ruled.size > 0 and every ruling in ruled { ruling is :invalid }
-  }
-
-  spec is_corrected = is_admitted and corrections.can_apply(Grid.parse(ballot.grid), changes)
-  claim if standing is :superseded {
+  spec is_corrected =
+    admission is :admitted and corrections.can_apply(Grid.parse(ballot.grid), changes)
+  claim if admission is :superseded {
     result.verdict.outcome is :invalid
   } else {
     is_corrected or result.verdict.outcome is :held
@@ -164,7 +154,7 @@ fn settle(
     result.layout == corrections.corrected_layout(ballot.layout, changes)
   }
 
-  claim if is_voided {
+  claim if is_voided or admission is :superseded {
     result.verdict.outcome is :invalid
   } else {
     is_ruled or result.verdict.outcome is :held
@@ -202,34 +192,24 @@ fn settle(
       :reviewer_erase => is_corrected and changes.has(:erase(discard.mark))
       :reviewer_grid => is_corrected and corrections.is_left_out(discard.mark, changes)
       :reviewer_invalid => is_voided
-      :superseded => standing is :superseded
+      :superseded => admission is :superseded
       else => is_ruled and paper.justifies(discard)
     }
   }
 
+  claim result.is_corrected == is_corrected
+
   entered = Grid.parse(ballot.grid)
   marks = entered.marks()
-  remaining = rulings.remaining(reviews, ruled)
-  overruled = reviews.filter(review => not remaining.has(review))
-  if reason_to_set_aside(standing, remaining, ruled) is some(reason) {
-    // The rulings on a copy that doesn't stand aren't applied, so they overrule nothing.
-    return leave_as_entered(
-      ballot,
-      marks,
-      ruled,
-      if standing is :stands { overruled } else { [] },
-      reason,
-    )
+  if admission is :superseded { return leave_as_entered(ballot, marks, :superseded) }
+  if admission is :held_as_copy { return leave_as_entered(ballot, marks, :duplicate_id) }
+  if corrections.reason_to_hold(entered, changes) is some(reason) {
+    return leave_as_entered(ballot, marks, reason)
   }
 
-  in_force = remaining + ruled
-  if corrections.reason_to_hold(entered, in_force) is some(reason) {
-    return leave_as_entered(ballot, marks, ruled, overruled, reason)
-  }
-
-  grid = corrections.corrected_grid(entered, in_force)
-  layout = corrections.corrected_layout(ballot.layout, in_force)
-  var found = if in_force.has(:invalid) {
+  grid = corrections.corrected_grid(entered, changes)
+  layout = corrections.corrected_layout(ballot.layout, changes)
+  var found = if changes.has(:invalid) {
     verdict.invalidate(grid.marks(), :reviewer_invalid)
   } else {
     judge(contest, layout, grid)
@@ -244,16 +224,14 @@ fn settle(
   }
 
   removed = marks.filter(mark => grid.cell(mark) is none | some(:empty))
-  is_replaced = in_force.any(change => change is :grid(_))
+  is_replaced = changes.any(change => change is :grid(_))
   found.discards += verdict.discard_all(
     removed,
     if is_replaced { :reviewer_grid } else { :reviewer_erase },
   )
-  for change in in_force {
+  for change in changes {
     if change.reason() is some(reason) { found.reasons.push_unique(reason) }
   }
-
-  if not ruled.is_empty() { found.reasons.push(:ruling) }
 
   marks_added = grid.marks().count(mark => entered.cell(mark) is none | some(:empty))
   proof found.sizes_add_up(
@@ -270,9 +248,44 @@ fn settle(
     verdict: found,
     ranking,
     unclear,
-    overruled,
     is_corrected: true,
   }
+}
+
+fn settle_with_rulings(
+  contest: Contest,
+  ballot: Ballot,
+  reviews: [Correction],
+  ruled: [Correction],
+  standing: Standing,
+) -> Decision {
+  // All that `settle` claims carries over, since this only adds to the record.
+  spec settled =
+    settle(contest, ballot, rulings.in_force(reviews, ruled), admit(standing, reviews, ruled))
+  claim result == Decision {
+    ..settled,
+    overruled: result.overruled,
+    verdict: Verdict { ..settled.verdict, reasons: result.verdict.reasons },
+  }
+
+  claim every reason: Reason {
+    result.verdict.reasons.has(reason)
+      == (settled.verdict.reasons.has(reason) or (reason is :ruling and ruled.size > 0))
+  }
+
+  claim standing is :sole | :stands or result.verdict.outcome is :invalid | :held
+  claim every review in result.overruled { rulings.is_overruled(review, ruled) }
+
+  admission = admit(standing, reviews, ruled)
+  var decision = settle(contest, ballot, rulings.in_force(reviews, ruled), admission)
+  if not ruled.is_empty() { decision.verdict.reasons.push(:ruling) }
+
+  // The rulings on any other copy aren't applied, so they overrule nothing.
+  if admission is :admitted or standing is :stands {
+    decision.overruled = reviews.filter(review => rulings.overrule(ruled, review))
+  }
+
+  decision
 }
 
 // An identifier matters only for finding a ballot's corrections, rulings and copies.
@@ -286,8 +299,8 @@ pub proof fn labels_are_ignored(
 ) {
   require renamed.layout == ballot.layout and renamed.grid == ballot.grid
 
-  spec one = settle(contest, ballot, reviews, ruled, standing)
-  spec other = settle(contest, renamed, reviews, ruled, standing)
+  spec one = settle_with_rulings(contest, ballot, reviews, ruled, standing)
+  spec other = settle_with_rulings(contest, renamed, reviews, ruled, standing)
   claim one.verdict.outcome == other.verdict.outcome and one.ranking == other.ranking
 }
 
@@ -300,12 +313,42 @@ pub fn settle_all(
   claim result.size == ballots.size
   claim every i, ballot in ballots {
     standing = copies.standings(ballots, ruled, contest.rules.preferred_batches)[i]
-    result[i] == settle(contest, ballot, reviewed.of(ballot.id), ruled.of(ballot), standing)
+    result[i]
+      == settle_with_rulings(contest, ballot, reviewed.of(ballot.id), ruled.of(ballot), standing)
+  }
+
+  // Nobody's vote is counted twice.
+  claim every i in 0..ballots.size {
+    every j in 0..i {
+      if result[i].verdict.outcome is :exported and result[j].verdict.outcome is :exported {
+        ballots[i].id != ballots[j].id
+      }
+    }
   }
 
   standings = copies.standings(ballots, ruled, contest.rules.preferred_batches)
   List.filled_by(ballots.size, at => {
     ballot = ballots[at]
-    settle(contest, ballot, reviewed.of(ballot.id), ruled.of(ballot), standings[at])
+    settle_with_rulings(contest, ballot, reviewed.of(ballot.id), ruled.of(ballot), standings[at])
   })
+}
+
+// No change to the rulings on other identifiers can affect a ballot.
+pub proof fn other_rulings_are_ignored(
+  contest: Contest,
+  ballots: [Ballot],
+  reviewed: Corrections,
+  ruled: Rulings,
+  revised: Rulings,
+  at: Size,
+) {
+  require at < ballots.size
+  require every ballot in ballots {
+    ballot.id != ballots[at].id or ruled.of(ballot) == revised.of(ballot)
+  }
+
+  claim settle_all(contest, ballots, reviewed, ruled)[at]
+    == settle_all(contest, ballots, reviewed, revised)[at]
+
+  copies.only_own_rulings_matter(ballots, ruled, revised, contest.rules.preferred_batches, at)
 }
