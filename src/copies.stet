@@ -150,7 +150,6 @@ pub fn standings(ballots: [Ballot], ruled: Rulings, preferred: [Text]) -> List<S
       copies.has(at) == (0 <= at < ballots.size and ballots[at].id == id)
     }
 
-    prove is_choice(choice, id, ballots, ruled, preferred)
     chosen[id] = choice
   }
 

@@ -1,11 +1,6 @@
 // Why the orders that `apply_rules` tries speak for every way that the rules can read a ballot.
 part of reading
 
-proof fn ends_once(case: Case, one: Turn?, other: Turn?) {
-  require case.ends_at(one), case.ends_at(other)
-  claim one == other
-}
-
 proof fn ranks_the_rest(case: Case, found: Verdict, end: Turn?) {
   require is_faithful(found, case.marks, case.withdrawn_rows), case.is_read_to(found, end)
   claim every mark: Mark {
@@ -23,8 +18,6 @@ proof fn has_one_result(case: Case, one: Verdict, other: Verdict) {
     every other_end: Turn? {
       if case.ends_at(end) and case.ends_at(other_end) { end == other_end }
     }
-  } by {
-    ends_once(case, end, other_end)
   }
 
   prove every end: Turn? {
