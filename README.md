@@ -1,8 +1,8 @@
 # ballot-grids
 
 Converts the marked grids of a leadership contest's paper and online ballots into strict rankings
-for a counting program. It applies the reviewers' corrections and the contest's own rules, accounts
-for every discarded mark, and holds any ballot that the rules don't settle.
+for a counting program. It applies the reviewers' corrections, the returning officer's rulings and
+the contest's own rules, accounts for every discarded mark, and holds any ballot that they don't settle.
 
 Build it with `stet build -o tmp/ballot-grids`, and try the example:
 
@@ -16,9 +16,10 @@ Build it with `stet build -o tmp/ballot-grids`, and try the example:
     all batches        15        12      1        0     2
     Held includes 1 received but never entered.
 
-To settle a held ballot, add a rule or a correction, and run it again into a new folder. A
-duplicate identifier or a wrong shape is mended in the ballot file. No correction overrides another,
-so remove a `hold`, or one that conflicts or doesn't fit, from its file.
+To settle a held ballot, add a rule, a correction or a ruling, and run it again into a new folder. A
+double vote, a wrong shape or a dispute between reviewers is settled by a ruling, with no edit to the
+evidence. For a start, fill in a copy of `private/held.csv`, and pass it with `--rulings`. The next
+`held.csv` lists only what's still held, so keep passing the earlier rulings too.
 
 | Exit code | Meaning |
 |-|-|
@@ -31,7 +32,7 @@ so remove a `hold`, or one that conflicts or doesn't fit, from its file.
 ## Input
 The files are UTF-8. CSV files have one header, and any extra columns are ignored.
 
-**Ballots** have the columns `batch`, `ballot` (an identifier that's unique in the contest), `layout`
+**Ballots** have the columns `batch`, `ballot` (an identifier, which only copies share), `layout`
 and `grid`. A grid gives the printed rows from the top, separated by `/`, with one symbol for each
 rank: `x` for a mark, `.` for an empty box, and `?` for an unclear one. So `.x./.../x..` ranks the
 third printed candidate first, and the top one second.
@@ -70,6 +71,38 @@ Each names a `ballot` and an `action`. They're applied before the rules.
 | `layout` | `layout` | Says which layout the ballot really has. |
 | `invalid`, `hold` | | Rules on the whole ballot. |
 
+**Rulings** ([example](example/rulings.csv)) are optional, and `--rulings` can be repeated. Each names a
+`ballot` and an `action`, and says who it's `by`. A row with no action is passed over. The columns
+`batch`, `entered_layout` and `entered_grid`, where filled, say which copy is meant. A ruling that
+matches no ballot, or matches copies that differ in any of those three, stops the run.
+
+| Action | Other columns | Effect | Corrections that it overrules |
+|-|-|-|-|
+| `mark`, `erase` | `row`, `rank` | As a correction. | Those for that box |
+| `layout` | `layout` | As a correction. | `layout` |
+| `invalid` | | As a correction. | All |
+| `grid` | `grid` | Replaces the entered grid. It may have only `x`, `X`, `.` and `/`. | `mark`, `erase` |
+| `count` | | This ballot stands, and the rules read it. | `hold`, `invalid` |
+
+A ballot's rulings and remaining corrections apply together, and it's held as entered if they
+conflict or don't fit. `grid` conflicts with a different `grid`, and with a `mark` or `erase` ruling.
+Its new marks count as added, and entered marks that it lacks are discarded as `reviewer_grid`.
+
+In `held.csv`, clear a row's `row` and `rank` to give it any action but `mark` or `erase`. A leading
+`'` can stay, unless the cell could then mean two things, which stops the run. Have a spreadsheet
+open the columns as text, or it may save the identifier `007` as `7`.
+
+**Copies** are ballots that share an identifier.
+- The copy that's ruled `count` stands, or the first if several are alike. If unlike copies are
+  ruled `count`, none stands.
+- With no `count`, a rule such as `"preferred_batches": ["online", "post"]` finds the earliest listed
+  batch that has a copy. If it has just one, that stands. Listing a batch that no ballot or manifest
+  names stops the run.
+- When one stands, whatever becomes of it, the others are invalid as `superseded`, and their rulings
+  aren't applied. Corrections don't say which copy they mean, so the standing one is held as
+  `duplicate_id` until its rulings overrule them all.
+- When none stands, they're held as `duplicate_id`, except that those ruled only `invalid` are voided.
+
 **The manifest** ([example](example/manifest.csv)) is optional, and says how many ballots each `batch`
 `received`. One file has to list every batch. Without it, the ballots received are the rows of the
 ballot files.
@@ -78,34 +111,46 @@ ballot files.
 | File | Contents |
 |-|-|
 | `rankings.csv`, `rankings.blt` | Each ranking, and how many ballots share it. |
-| `reconciliation.csv` | For each batch, and last for all: received = exported + blank + invalid + held, and marks entered + added by reviewers = exported + discarded + held. |
+| `reconciliation.csv` | For each batch, and last for all: received = exported + blank + invalid + held, and marks entered + added by corrections and rulings = exported + discarded + held. |
 | `rules.csv` | How many ballots each rule affected, how they ended, and how many marks it discarded. A ballot can be under several rules. |
 | `private/exceptions.csv` | Each entered ballot that wasn't exported just as it was marked, and why. |
 | `private/discards.csv` | Each discarded mark, and why. |
+| `private/held.csv` | Each entered ballot that's held and the reason that holds it, with columns to fill in as rulings. For `unclear_mark`, there's a row for each box that's still unclear. |
+| `private/decisions.csv` | Each correction and then each ruling, with its file and line, who it's by (a correction's `reviewer`, if any) and its status: `applied`, `overruled`, or `unused` because its ballot was superseded or held as entered. |
 
 Only the files in `private/` name ballots. They can show how one was marked, so keep them to the
 reviewers.
 
 ## What's proved, and what's tested
 ### Proved
-These hold for any contest, grids and corrections. The proofs start once the JSON and CSV files have
-been parsed, and end at the text of the rankings and the figures for the reports. They don't rule
-out a panic or running out of memory.
+These hold for any contest, grids, corrections and rulings. The proofs start once the JSON and CSV
+files have been parsed and each ruling has been matched to its copy, and end at the text of the
+rankings and the figures for the reports. They don't rule out a panic or running out of memory.
+
+**Copies and rulings**
+- At most one copy of an identifier is exported.
+- A copy stands, is superseded, or is held or voided as a copy, just as "Copies" says above.
+- A correction is overruled just as the table of rulings says. Below, a ballot's corrections are its
+  rulings and the corrections that they leave, and the returning officer is one of its reviewers.
+- No change to the rulings on other identifiers changes what becomes of a ballot.
+- Whatever the rulings, each entered ballot is received exactly once.
 
 **Each ballot**
-- A ballot is held if it shares an identifier, if a reviewer holds it, or if its corrections conflict
-  or don't fit. Unless a reviewer voids it, it's also held if it's left with an unknown layout, a
-  wrong shape or an unclear box. Otherwise the contest's rules decide.
+- A ballot that isn't superseded or held as a copy is held if a reviewer holds it, or if its
+  corrections conflict or don't fit. Unless a reviewer voids it, it's also held if it's left with an
+  unknown layout, a wrong shape or an unclear box. Otherwise the contest's rules decide.
 - The rules keep, discard, void and hold just what [src/rulebook.stet](src/rulebook.stet) says, which
   puts the tables above exactly. So a ballot that needs a rule that's left out is held, even for a
   skipped rank, and so is one whose outcome or ranking depends on an order that wasn't given.
 - A ballot that reaches the rules with no tie, skipped rank, repeated name or withdrawn candidate is
   exported whole, or is blank. No preference passes a gap or wins a tie unless a rule says so.
-- Only a reviewer or a supplied rule discards a mark. That rule's fault is really on the ballot: at
-  the mark for `skip`, at or above it for `stop`, and anywhere for `invalid`.
+- Unless its ballot is superseded, only a reviewer or a supplied rule discards a mark. That rule's
+  fault is really on the ballot: at the mark for `skip`, at or above it for `stop`, and anywhere for
+  `invalid`.
 - No ranking has a candidate twice, or one who withdrew.
 - Each preference has a mark in the row where the layout prints that candidate, which was entered as
-  `x` or `X` or given by a reviewer, and which no reviewer erased. Preferences keep their ranks' order.
+  `x` or `X` or given by a reviewer, and which no reviewer erased or left out of a new grid.
+  Preferences keep their ranks' order.
 - Each mark that was entered, or added by a correction that was applied, is exported, discarded or
   held exactly once. No other mark is, and a mark is held only with its ballot.
 
@@ -126,22 +171,26 @@ out a panic or running out of memory.
 - Read back, `rankings.csv` and `rankings.blt` give each group's count and its candidates in order,
   and no other group. The BLT file also gives the withdrawals, and the names in their numbers' order.
 - Both texts are made from the contest and the exported rankings alone, in whatever order those
-  come. An identifier affects a ballot's ranking only by finding its corrections and duplicates.
+  come. An identifier affects a ballot's ranking only by finding its corrections, rulings and copies.
 
 ### Checked at run time
 - No layout prints a candidate twice, each name is one line, and an `order` lists its three rules
   once each. A contest that breaks one of these is refused, and the proofs rely on that.
 
 ### Only tested
-- Parsing the files, gathering the ballots from all of them, matching corrections to ballots, and
-  that the command applies the manifest and hands the figures to the reports.
+- Parsing the files, gathering the ballots from all of them, matching corrections and rulings to
+  ballots, and that the command applies the manifest, checks the preferred batches and hands the
+  figures to the reports.
+- That the order of the ballots, corrections and rulings changes no figure, nor which rankings are
+  exported. Generated contests are run both ways round, and compared with a separate plain model.
 - That stray quotes hide no row, and that a second header isn't taken for a ballot.
 - That the rulebook means what this page says. The rules are compared with a separate plain model on
   every grid of three rows and four ranks, under generated rules and in each order.
 - The reasons in the reports other than the contest's five rules and those of discarded marks.
-- The text of the summary and the four reports, and that only `private/` names ballots.
+- The boxes in `held.csv`, that it reads back as rulings, and the statuses in `decisions.csv`.
+- The text of the summary and the six reports, and that only `private/` names ballots.
 - The CSV header and the padding of its rows, the BLT title, and a BLT name that had a `"`.
 - That each text reaches its file, and that the results are whole or absent after a crash, a failing
   disk or two runs at once, and never replace earlier ones.
 - The other exit codes.
-- A contest of 500,000 ballots, which takes about 2 seconds and 450 MB.
+- A contest of 500,000 ballots, which takes about 2 seconds and 450 MB, and one with 75,000 rulings.
