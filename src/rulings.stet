@@ -1,5 +1,4 @@
 // The returning officer's rulings: which corrections they overrule, and which ballots they match.
-import arrays
 import csv
 import ./ballots { Ballot }
 import ./corrections { Correction, Entry }
@@ -57,18 +56,22 @@ const naming_columns: [Str] = ["ballot", "batch", "entered_layout", "entered_gri
 // A cell for each of the naming columns. An empty one fits any ballot.
 type Description = [Text; 4]
 
-fn describe(ballot: Ballot, is_filled: [Bool; 4]) -> Description {
-  cells: [Str; 4] = [ballot.id, ballot.batch, ballot.layout, ballot.grid]
-  arrays.map([0, 1, 2, 3], at => if is_filled[at] { copy cells[at] } else { "" })
+fn describe(ballot: Ballot, is_filled: [Bool]) -> Description {
+  var cells: Description = [ballot.id, ballot.batch, ballot.layout, ballot.grid]
+  for column in 0..cells.size {
+    if not is_filled[column] { cells[column] = "" }
+  }
+
+  cells
 }
 
 data Matches { first: Int, are_alike: Bool = true }
 
 // The ballots are indexed once for each choice of filled columns that a ruling makes, since a file
 // may rule on thousands of copies of one identifier.
-pub type Finder { ballots: [Ballot], indexes: Map<[Bool; 4], Map<Description, Matches>> = Map() }
+pub type Finder { ballots: [Ballot], indexes: Map<List<Bool>, Map<Description, Matches>> = Map() }
 
-fn index_by(ballots: [Ballot], is_filled: [Bool; 4]) -> Map<Description, Matches> {
+fn index_by(ballots: [Ballot], is_filled: [Bool]) -> Map<Description, Matches> {
   var index = Map<Description, Matches>()
   for at, ballot in ballots {
     edit found = index.get_or_insert(describe(ballot, is_filled), Matches { first: at })
@@ -81,7 +84,7 @@ fn index_by(ballots: [Ballot], is_filled: [Bool; 4]) -> Map<Description, Matches
 pub fn Finder.new(ballots: [Ballot]) -> Finder { Finder { ballots } }
 
 fn Finder.find(edit self, wanted: Description) -> Matches? {
-  is_filled = arrays.map(wanted, cell => not cell.is_empty())
+  is_filled = wanted.map(cell => not cell.is_empty())
   if not @indexes.has(is_filled) { @indexes[is_filled] = index_by(@ballots, is_filled) }
   @indexes[is_filled].get(wanted)
 }
