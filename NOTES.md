@@ -1,14 +1,10 @@
 # Notes
 
 ## Open questions about the spec
-- **May an `unclear_mark` row of held.csv take a ruling on the whole ballot?** Taken as only once its
-  `row` and `rank` are cleared, as in a correction, since `invalid` or `count` might mean that box.
-- **How does a ruling name a copy whose layout or grid was entered empty?** An empty cell fits any
-  copy, so if nothing else tells them apart, it stops the run. The other copy can still be named.
-- **Is a reviewer's `hold` unused, since its ballot is held as entered?** Taken as `applied` when it's
-  what holds the ballot.
-- **Is a correction overruled if its ballot is held as entered anyway?** Taken as yes, so that
-  decisions.csv shows which ones are left. But when no copy stands, it's `unused` unless all are voided.
+- **How are the preferences that `--max-choices` cuts off accounted for?** The ticket names only the
+  rankings, but every mark has to be exported, discarded or held (rule 4). Taken as discarded, for the
+  new reason `max_choices`, so the reconciliation's marks, rules.csv, exceptions.csv and discards.csv
+  all show them. rules.csv has that last row only when the option is given, even if it cuts nothing.
 
 ## Rules that must always hold
 1. Exported, blank, invalid and held ballots add up exactly to those received, in every batch, and
@@ -24,6 +20,9 @@
 10. Rulings never change the number received.
 11. A correction is overruled only as the table of rulings in README.md says, and a ruling affects
     only its own identifier's ballots.
+12. With `--max-choices N`, no ranking has more than N preferences, and each is the start of the
+    ranking that its ballot has without the option.
+13. `--max-choices` never changes whether a ballot is exported, blank, invalid or held.
 
 ## Other rules that a user would notice
 - A ballot is held if it has an unclear mark anywhere, an unknown layout, or a grid of the wrong
@@ -50,6 +49,9 @@
   of its preferred batch's copies.
 - A ruling's cell could mean two things if, with and without its `'`, it names two identifiers, or two
   batches, layouts or grids among the copies. The row's other cells aren't used to choose.
+- In decisions.csv, a reviewer's `hold` is `applied` when it's what holds the ballot.
+- A correction shows as `overruled` even if its ballot is held as entered. But when no copy stands,
+  it's `unused` unless all are voided.
 - Ballots that the manifest counts but nobody entered are held. They're in the reconciliation's
   `held_as_missing` column, and in no other file. A batch with more entered than received, or that
   the manifest doesn't list, stops the run.
@@ -65,6 +67,8 @@
 - A layout may leave out only withdrawn candidates. Candidates' names must differ by more than case.
 - Rankings are sorted by count, and then by the contest's list of candidates. The BLT file is for one
   seat, and has `'` for any `"` in a name.
+- The N of `--max-choices` is written in digits alone, so `02` is 2 and `+2` is refused. It can be of
+  any size.
 - The reports are written for spreadsheets: they start with a byte-order mark, and a cell that could
   run as a formula gets a leading `'`. The rankings have neither.
 - The result files can be read only by the user who ran the command. `--out` can't be `.` or a link.

@@ -74,7 +74,9 @@ Each names a `ballot` and an `action`. They're applied before the rules.
 **Rulings** ([example](example/rulings.csv)) are optional, and `--rulings` can be repeated. Each names a
 `ballot` and an `action`, and says who it's `by`. A row with no action is passed over. The columns
 `batch`, `entered_layout` and `entered_grid`, where filled, say which copy is meant. A ruling that
-matches no ballot, or matches copies that differ in any of those three, stops the run.
+matches no ballot, or matches copies that differ in any of those three, stops the run. An empty cell
+fits any copy, so a copy entered with an empty layout or grid can't be named unless something else
+tells it apart.
 
 | Action | Other columns | Effect | Corrections that it overrules |
 |-|-|-|-|
