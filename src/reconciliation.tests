@@ -1,3 +1,4 @@
+import ./choices { MaxChoices }
 import ./corrections { Correction, Corrections }
 import ./grid { Mark }
 import ./reading { Rules }
@@ -59,6 +60,22 @@ test "ballots and marks add up under any rules and corrections" (
 
   expect Reason.all.sum(reason => effect_of(reason, decisions).marks_discarded)
     == counts.total.marks_discarded
+
+  // A limit only moves the marks that it cuts off from exported to discarded.
+  for count in 1..=3 {
+    cut = settling.settle_all(election, received, reviewed, Rulings {}, MaxChoices { count })
+    for at, whole in decisions {
+      expect cut[at].verdict.outcome == whole.verdict.outcome
+      expect cut[at].ranking == whole.ranking.first_items(count)
+    }
+
+    kept = cut.sum(each => each.ranking.size)
+    lost = counts.total.marks_exported - kept
+    total = reconcile(cut).total
+    expect total.marks_exported == kept
+    expect total.marks_discarded == counts.total.marks_discarded + lost
+    expect effect_of(:max_choices, cut).marks_discarded == lost
+  }
 
   // The order of the corrections makes no difference.
   for id in reviewed.by_ballot.keys() { reviewed.by_ballot[id].reverse() }

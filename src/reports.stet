@@ -1,6 +1,7 @@
 // The reports that people read.
 import csv
 import unicode
+import ./choices { MaxChoices }
 import ./contest { Contest }
 import ./corrections { Corrections }
 import ./reading { Fault, Rules }
@@ -71,13 +72,14 @@ fn contest_rule(rules: Rules, reason: Reason) -> Text {
 }
 
 // A ballot is counted under every reason that affected it, so the rows can overlap.
-pub fn rules_csv(rules: Rules, decisions: [Decision]) -> Text {
+pub fn rules_csv(rules: Rules, decisions: [Decision], max_choices: MaxChoices? = none) -> Text {
   header: List<Text> = [
     "reason", "contest_rule", "ballots", "exported", "blank", "invalid", "held", "marks_discarded",
     "meaning",
   ]
   spreadsheet(header, out => {
     for reason in Reason.all {
+      if reason is :max_choices and max_choices is none { continue }
       effect = reconciliation.effect_of(reason, decisions)
       out.write_cell(reason.name)
       out.write_cell(contest_rule(rules, reason))

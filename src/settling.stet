@@ -1,5 +1,6 @@
 // Decides what becomes of each ballot.
 import ./ballots { Ballot }
+import ./choices { MaxChoices }
 import ./contest { Candidate, Contest }
 import ./copies { Standing }
 import ./corrections { Correction, Corrections }
@@ -288,6 +289,17 @@ fn settle_with_rulings(
   decision
 }
 
+// The marks that are cut off don't reach the counting program, so they count as discarded.
+fn Decision.shortened(take self, max_choices: MaxChoices?) -> Decision {
+  limit = max_choices?.count else return self
+  if @ranking.size <= limit { return self }
+
+  @ranking.truncate(limit)
+  @verdict.discards += verdict.discard_all(@verdict.ranked.split_off(limit), :max_choices)
+  @verdict.reasons.push(:max_choices)
+  self
+}
+
 // An identifier matters only for finding a ballot's corrections, rulings and copies.
 pub proof fn labels_are_ignored(
   contest: Contest,
@@ -309,12 +321,14 @@ pub fn settle_all(
   ballots: [Ballot],
   reviewed: Corrections,
   ruled: Rulings,
+  max_choices: MaxChoices? = none,
 ) -> List<Decision> {
   claim result.size == ballots.size
   claim every i, ballot in ballots {
     standing = copies.standings(ballots, ruled, contest.rules.preferred_batches)[i]
     result[i]
       == settle_with_rulings(contest, ballot, reviewed.of(ballot.id), ruled.of(ballot), standing)
+        .shortened(max_choices)
   }
 
   // Nobody's vote is counted twice.
@@ -330,6 +344,7 @@ pub fn settle_all(
   List.filled_by(ballots.size, at => {
     ballot = ballots[at]
     settle_with_rulings(contest, ballot, reviewed.of(ballot.id), ruled.of(ballot), standings[at])
+      .shortened(max_choices)
   })
 }
 

@@ -5,9 +5,10 @@ fn decide(
   received: [Ballot],
   reviewed: Corrections = Corrections {},
   ruled: Rulings = Rulings {},
+  max_choices: MaxChoices? = none,
 ) -> List<Text> {
   sample = sample_contest()
-  settle_all(sample, received, reviewed, ruled).map(decision => {
+  settle_all(sample, received, reviewed, ruled, max_choices).map(decision => {
     var words: List<Text> = [decision.verdict.outcome.name]
     for candidate in decision.ranking { words.push(sample.name(candidate).first_bytes(1)) }
     for reason in decision.verdict.reasons { words.push(reason.name) }
@@ -144,4 +145,27 @@ test "when no copy stands, only those that are ruled just invalid aren't held" {
   expect rule_on_copies([:count], [:count]) == [held, held, held]
   expect rule_on_copies([], [:invalid], [:hold]) == ["held duplicate_id", voided, voided]
   expect rule_on_copies([:invalid], [:invalid, :layout("A")]) == [voided, held, held]
+}
+
+fn limit_to(count: Int, grid: Str) -> Text {
+  decide([ballot("1", "A", grid)], max_choices: MaxChoices { count })[0]
+}
+
+test "a ranking keeps its first preferences, or all of them if it has no more" {
+  grid = "..x./x.../.x../...."
+  expect limit_to(1, grid) == "exported B max_choices"
+  expect limit_to(2, grid) == "exported B C max_choices"
+  expect limit_to(each(3, 4), grid) == "exported B C A"
+}
+
+test "a withdrawn candidate, a gap or a repeated name takes up no place" {
+  expect limit_to(2, ".x../..x./...x/x...") == "exported A B withdrawal max_choices"
+  expect limit_to(2, ".x../...x/..../....") == "exported A B skipped_rank"
+  expect limit_to(2, "xx../..x./..../....") == "exported A B repeated_name"
+}
+
+test "the rules still read the marks below the limit" {
+  expect limit_to(1, "x.../.x../..?./....") == "held unclear_mark"
+  expect limit_to(1, "x.../.x../..../.x..") == "held order_of_rules"
+  expect limit_to(1, "x.../.x../.x../....") == "exported A tie"
 }

@@ -26,6 +26,7 @@ pub table Reason       | meaning: Str {
   reviewer_grid        | "a ruling replaced the grid"
   superseded           | "another ballot with the same identifier stands"
   ruling               | "a ruling of the returning officer matches the ballot"
+  max_choices          | "the ranking has more preferences than --max-choices allows"
 }
 
 pub data Discard { mark: Mark, reason: Reason }
