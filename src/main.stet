@@ -3,6 +3,7 @@ import cli
 import io
 import system
 import ./ballots { Ballot }
+import ./choices { MaxChoices }
 import ./contest
 import ./corrections { Corrections }
 import ./input { BadInput, bad_input }
@@ -29,11 +30,15 @@ data Options {
   corrections: List<cli.File>,  // a CSV file of reviewers' corrections
   rulings: List<cli.File>,      // a CSV file of the returning officer's rulings
   manifest: cli.File?,          // a CSV file of how many ballots each batch received
+  max_choices: MaxChoices?,     // keep only the first N preferences of each ranking
   out: cli.File,                // a new or empty folder for the results
 }
 
 Options is cli.Cli {
-  contest as "CONTEST", ballots as "BALLOTS", out as "-o --out FOLDER"
+  contest as "CONTEST",
+  ballots as "BALLOTS",
+  max_choices as "--max-choices N",
+  out as "-o --out FOLDER"
 }
 
 fn read_input<T: Owned>(file: cli.File, parse: fn(Str) -> T fails BadInput) -> T {
@@ -65,13 +70,13 @@ fn report(exit: Exit, message: Str) -> u8 {
 }
 
 fn run(options: Options) -> u8 {
-  claim before results.save(_, _, saved, _, _, _) {
+  claim before results.save(_, _, saved, _, _, _, _) {
     last settling.settle_all returned settled and identical(saved, settled)
   }
 
   // Exit code 0 says that the results were saved, and that no ballot is held.
   claim if succeeds and result == 0 {
-    any results.save(_, _, _, counts, _, _) returned _ { counts.total.held == 0 }
+    any results.save(_, _, _, counts, _, _, _) returned _ { counts.total.held == 0 }
   }
 
   election = read_input(options.contest, text => contest.parse(text))
@@ -80,7 +85,7 @@ fn run(options: Options) -> u8 {
 
   reviewed = read_corrections(options.corrections, entered)
   ruled = read_rulings(options.rulings, entered)
-  decisions = settling.settle_all(election, entered, reviewed, ruled)
+  decisions = settling.settle_all(election, entered, reviewed, ruled, options.max_choices)
   var counts = reconciliation.reconcile(decisions)
   if options.manifest is some(file) {
     counts = read_input(file, text => reconciliation.with_manifest(counts, manifest.parse(text)))
@@ -92,7 +97,15 @@ fn run(options: Options) -> u8 {
     fail bad_input("{options.contest}: preferred_batches has \"{name}\", which isn't a batch")
   }
 
-  results.save(options.out.path(), election, decisions, counts, reviewed, ruled) catch e {
+  results.save(
+    options.out.path(),
+    election,
+    decisions,
+    counts,
+    reviewed,
+    ruled,
+    options.max_choices,
+  ) catch e {
     why = if e.code == "exists" { "it already exists, so name a new folder" } else { "{e}" }
     return report(:not_saved, "can't save {options.out}: {why}")
   }

@@ -1,6 +1,7 @@
 // The grouped rankings for the counting program. This module is never given a ballot, so it has no
 // identifier to leak.
 import csv
+import ./choices { MaxChoices }
 import ./contest { Candidate, Contest, Name }
 
 pub data Group { ranking: List<Candidate>, ballots: Int }
@@ -101,14 +102,15 @@ fn csv_row(contest: Contest, each: Group, choices: Int) -> List<Text> {
   cells
 }
 
-pub fn to_csv(contest: Contest, groups: [Group]) -> Text {
+pub fn to_csv(contest: Contest, groups: [Group], max_choices: MaxChoices? = none) -> Text {
   // A CSV reader finds a header, and then one row for each group, whatever is in the names.
   claim csv.rows(result, ',').size == groups.size + 1
   claim every at, each in groups { is_csv_row(csv.rows(result, ',')[at + 1], contest, each) }
 
   standing = contest.names.size - contest.withdrawn.size
+  columns = if max_choices is some(limit) { min(limit.count, standing) } else { standing }
   var header: List<Text> = ["ballots"]
-  for choice in 1..=standing { header.push("choice_{choice}") }
+  for choice in 1..=columns { header.push("choice_{choice}") }
 
   var out = csv.Writer.for_programs(',', line_ending: :lf)
   out.write_row(header)
@@ -122,7 +124,7 @@ pub fn to_csv(contest: Contest, groups: [Group]) -> Text {
     // The text so far reads back as `table`.
     invariant csv.is_written_table(out.pending_text(), table, ',', false)
 
-    cells = csv_row(contest, each, standing)
+    cells = csv_row(contest, each, columns)
     spec before = out.pending_text()
     out.write_row(cells)
     spec table += [cells]

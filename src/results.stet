@@ -1,6 +1,7 @@
 // The folder of results, and what goes in each of its files.
 import file_trees
 import system
+import ./choices { MaxChoices }
 import ./contest { Candidate, Contest }
 import ./corrections { Corrections }
 import ./rankings { Group }
@@ -46,12 +47,13 @@ pub fn save(
   counts: Reconciliation,
   reviewed: Corrections,
   ruled: Rulings,
+  max_choices: MaxChoices?,
 ) {
   // The rankings count just the ballots that the reconciliation calls exported.
   proved require counts.total.exported == decisions.count(each => each.verdict.outcome == :exported)
   claim before add_text(_, name, text) {
     match name {
-      "rankings.csv" => text == rankings.to_csv(contest, exported_groups(decisions))
+      "rankings.csv" => text == rankings.to_csv(contest, exported_groups(decisions), max_choices)
       "rankings.blt" => text == rankings.to_blt(contest, exported_groups(decisions))
       else => true
     }
@@ -60,10 +62,10 @@ pub fn save(
   groups = exported_groups(decisions)
   options = system.TreeOptions { max_total_bytes: Size.largest(), allow_empty_target: true }
   file_trees.save_tree_with(folder, options, tree => {
-    add_text(edit tree, "rankings.csv", rankings.to_csv(contest, groups))
+    add_text(edit tree, "rankings.csv", rankings.to_csv(contest, groups, max_choices))
     add_text(edit tree, "rankings.blt", rankings.to_blt(contest, groups))
     add_text(edit tree, "reconciliation.csv", reports.batches_csv(counts))
-    add_text(edit tree, "rules.csv", reports.rules_csv(contest.rules, decisions))
+    add_text(edit tree, "rules.csv", reports.rules_csv(contest.rules, decisions, max_choices))
 
     // Only these files name ballots, so the others can be shared.
     tree.add_folder("private")
