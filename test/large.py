@@ -44,20 +44,32 @@ with open("ballots.csv", "w") as file:
         grid = "/".join(marked.get(name, "." * RANKS) for name in layouts[label])
         file.write(f"box {number // 500},B{number},{label},{grid}\n")
 
-command = [os.environ["PROGRAM"], "contest.json", "ballots.csv", "--out", "out"]
-assert subprocess.run(command, stdout=subprocess.DEVNULL).returncode == 1
 
-
-def read(name):
-    with open(f"out/{name}", encoding="utf-8-sig") as file:
+def read(path):
+    with open(path, encoding="utf-8-sig") as file:
         return list(csv.reader(file))
 
 
-groups = [(tuple(filter(None, row[1:])), int(row[0])) for row in read("rankings.csv")[1:]]
-assert sorted(groups) == sorted(meant.items())
+def check(out, rankings, figures, *options):
+    command = [os.environ["PROGRAM"], "contest.json", "ballots.csv", "--out", out, *options]
+    assert subprocess.run(command, stdout=subprocess.DEVNULL).returncode == 1
 
-header, *_, last = read("reconciliation.csv")
-reported = dict(zip(header[1:], map(int, last[1:])))
-assert reported["received"] == BALLOTS
-assert all(reported[column] == count for column, count in totals.items()), (reported, totals)
-assert len(read("private/discards.csv")) - 1 == totals["marks_discarded"]
+    rows = read(f"{out}/rankings.csv")[1:]
+    groups = [(tuple(filter(None, row[1:])), int(row[0])) for row in rows]
+    assert sorted(groups) == sorted(rankings.items())
+
+    header, *_, last = read(f"{out}/reconciliation.csv")
+    reported = dict(zip(header[1:], map(int, last[1:])))
+    assert reported["received"] == BALLOTS
+    assert all(reported[column] == count for column, count in figures.items()), (reported, figures)
+    assert len(read(f"{out}/private/discards.csv")) - 1 == figures["marks_discarded"]
+
+
+check("whole", meant, totals)
+
+shortened = collections.Counter()
+for ranking, count in meant.items():
+    shortened[ranking[:3]] += count
+    cut_off = len(ranking[3:]) * count
+    totals.update(marks_exported=-cut_off, marks_discarded=cut_off)
+check("short", shortened, totals, "--max-choices", "3")
