@@ -74,6 +74,8 @@ fn run(options: Options) -> u8 {
     last settling.settle_all returned settled and identical(saved, settled)
   }
 
+  claim before settling.settle_all(_, _, _, _, limit) { limit == options.max_choices }
+
   // Exit code 0 says that the results were saved, and that no ballot is held.
   claim if succeeds and result == 0 {
     any results.save(_, _, _, counts, _, _, _) returned _ { counts.total.held == 0 }

@@ -51,6 +51,12 @@ pub fn save(
 ) {
   // The rankings count just the ballots that the reconciliation calls exported.
   proved require counts.total.exported == decisions.count(each => each.verdict.outcome == :exported)
+
+  // No ranking is longer than the counting program accepts.
+  proved require if max_choices is some(limit) {
+    every decision in decisions { decision.ranking.size <= limit.count }
+  }
+
   claim before add_text(_, name, text) {
     match name {
       "rankings.csv" => text == rankings.to_csv(contest, exported_groups(decisions), max_choices)

@@ -8,7 +8,7 @@ import ./grid { Grid, Mark }
 import ./promises { Paper }
 import ./reading { Fault }
 import ./rulings { Rulings }
-import ./verdict { Reason, Verdict }
+import ./verdict { Discard, Reason, Verdict }
 
 pub type Decision {
   pub readonly ballot: Ballot,
@@ -291,6 +291,30 @@ fn settle_with_rulings(
 
 // The marks that are cut off don't reach the counting program, so they count as discarded.
 fn Decision.shortened(take self, max_choices: MaxChoices?) -> Decision {
+  spec whole = old self
+  spec kept = min(whole.ranking.size, max_choices?.count else whole.ranking.size)
+  proved require @ranking.size == @verdict.ranked.size
+
+  claim result.ranking == whole.ranking[..kept]
+  claim result.verdict.ranked == whole.verdict.ranked[..kept]
+  claim result.verdict.discards
+    == whole.verdict.discards
+      + whole.verdict.ranked[kept..].map(mark => Discard { mark, reason: :max_choices })
+  claim every mark: Mark {
+    result.verdict.times_listed(mark) == whole.verdict.times_listed(mark)
+  }
+
+  claim if kept < whole.ranking.size {
+    result.verdict.reasons == whole.verdict.reasons + [:max_choices]
+  } else {
+    result == whole
+  }
+
+  // Nothing else changes.
+  claim result == Decision { ..whole, ranking: result.ranking, verdict: result.verdict }
+  claim result.verdict.outcome == whole.verdict.outcome
+    and result.verdict.held == whole.verdict.held
+
   limit = max_choices?.count else return self
   if @ranking.size <= limit { return self }
 
@@ -308,12 +332,14 @@ pub proof fn labels_are_ignored(
   reviews: [Correction],
   ruled: [Correction],
   standing: Standing,
+  max_choices: MaxChoices?,
 ) {
   require renamed.layout == ballot.layout and renamed.grid == ballot.grid
 
   spec one = settle_with_rulings(contest, ballot, reviews, ruled, standing)
   spec other = settle_with_rulings(contest, renamed, reviews, ruled, standing)
   claim one.verdict.outcome == other.verdict.outcome and one.ranking == other.ranking
+  claim one.shortened(max_choices).ranking == other.shortened(max_choices).ranking
 }
 
 pub fn settle_all(
@@ -329,6 +355,10 @@ pub fn settle_all(
     result[i]
       == settle_with_rulings(contest, ballot, reviewed.of(ballot.id), ruled.of(ballot), standing)
         .shortened(max_choices)
+  }
+
+  claim if max_choices is some(limit) {
+    every decision in result { decision.ranking.size <= limit.count }
   }
 
   // Nobody's vote is counted twice.
@@ -348,6 +378,31 @@ pub fn settle_all(
   })
 }
 
+// A limit changes no ballot's outcome, and costs a voter only the preferences that don't fit.
+pub proof fn limit_only_shortens(
+  contest: Contest,
+  ballots: [Ballot],
+  reviewed: Corrections,
+  ruled: Rulings,
+  limit: MaxChoices,
+  at: Size,
+) {
+  require at < ballots.size
+
+  spec whole = settle_all(contest, ballots, reviewed, ruled, none)[at]
+  spec short = settle_all(contest, ballots, reviewed, ruled, limit)[at]
+  claim short.verdict.outcome == whole.verdict.outcome
+  claim short.ranking.is_prefix_of(whole.ranking)
+  claim short.ranking.size == min(whole.ranking.size, limit.count)
+  claim (short.verdict.outcome is :exported) == (short.ranking.size > 0)
+
+  // No mark is called exported unless it's in the ranking, and none goes missing.
+  claim short.verdict.ranked.size == short.ranking.size
+  claim every mark: Mark {
+    short.verdict.times_listed(mark) == whole.verdict.times_listed(mark)
+  }
+}
+
 // No change to the rulings on other identifiers can affect a ballot.
 pub proof fn other_rulings_are_ignored(
   contest: Contest,
@@ -355,6 +410,7 @@ pub proof fn other_rulings_are_ignored(
   reviewed: Corrections,
   ruled: Rulings,
   revised: Rulings,
+  max_choices: MaxChoices?,
   at: Size,
 ) {
   require at < ballots.size
@@ -362,8 +418,8 @@ pub proof fn other_rulings_are_ignored(
     ballot.id != ballots[at].id or ruled.of(ballot) == revised.of(ballot)
   }
 
-  claim settle_all(contest, ballots, reviewed, ruled)[at]
-    == settle_all(contest, ballots, reviewed, revised)[at]
+  claim settle_all(contest, ballots, reviewed, ruled, max_choices)[at]
+    == settle_all(contest, ballots, reviewed, revised, max_choices)[at]
 
   copies.only_own_rulings_matter(ballots, ruled, revised, contest.rules.preferred_batches, at)
 }
