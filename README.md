@@ -123,6 +123,15 @@ ballot files.
 Only the files in `private/` name ballots. They can show how one was marked, so keep them to the
 reviewers.
 
+**If the counting program takes only a few choices,** add `--max-choices N`, where N is a whole number
+from 1. Each exported ranking keeps its first N preferences, and those that become the same form one
+group. `rankings.csv` has N choice columns, or one for each standing candidate if that's fewer.
+`rankings.blt` still lists every candidate.
+
+The limit counts preferences, and not printed ranks. It comes after the corrections, rulings and rules,
+which still read the whole ballot, so a fault far down still voids or holds it. The marks that it cuts
+off count as discarded in the reports, for the reason `max_choices`.
+
 ## What's proved, and what's tested
 ### Proved
 These hold for any contest, grids, corrections and rulings. The proofs start once the JSON and CSV
@@ -137,7 +146,7 @@ rankings and the figures for the reports. They don't rule out a panic or running
 - No change to the rulings on other identifiers changes what becomes of a ballot.
 - Whatever the rulings, each entered ballot is received exactly once.
 
-**Each ballot**
+**Each ballot, before any `--max-choices`**
 - A ballot that isn't superseded or held as a copy is held if a reviewer holds it, or if its
   corrections conflict or don't fit. Unless a reviewer voids it, it's also held if it's left with an
   unknown layout, a wrong shape or an unclear box. Otherwise the contest's rules decide.
@@ -155,6 +164,14 @@ rankings and the figures for the reports. They don't rule out a panic or running
   Preferences keep their ranks' order.
 - Each mark that was entered, or added by a correction that was applied, is exported, discarded or
   held exactly once. No other mark is, and a mark is held only with its ballot.
+
+**With `--max-choices N`**
+- Each ballot's ranking is the first N preferences of the one that it has without the option, or all
+  of them if it has no more. No exported ranking is left empty.
+- The option never changes whether a ballot is exported, blank, invalid or held.
+- Just the marks that are cut off are discarded as `max_choices`, and no longer count as exported. So
+  each mark is still exported, discarded or held exactly once.
+- A ballot that's shortened gains the reason `max_choices`. Nothing about any other ballot changes.
 
 **The figures**
 - In each batch and in the total, exported, blank, invalid and held ballots add up to those received,
@@ -180,9 +197,9 @@ rankings and the figures for the reports. They don't rule out a panic or running
   once each. A contest that breaks one of these is refused, and the proofs rely on that.
 
 ### Only tested
-- Parsing the files, gathering the ballots from all of them, matching corrections and rulings to
-  ballots, and that the command applies the manifest, checks the preferred batches and hands the
-  figures to the reports.
+- Parsing the options and the files, gathering the ballots from all of them, matching corrections and
+  rulings to ballots, and that the command applies the manifest, checks the preferred batches and
+  hands the figures to the reports.
 - That the order of the ballots, corrections and rulings changes no figure, nor which rankings are
   exported. Generated contests are run both ways round, and compared with a separate plain model.
 - That stray quotes hide no row, and that a second header isn't taken for a ballot.
@@ -191,8 +208,10 @@ rankings and the figures for the reports. They don't rule out a panic or running
 - The reasons in the reports other than the contest's five rules and those of discarded marks.
 - The boxes in `held.csv`, that it reads back as rulings, and the statuses in `decisions.csv`.
 - The text of the summary and the six reports, and that only `private/` names ballots.
-- The CSV header and the padding of its rows, the BLT title, and a BLT name that had a `"`.
+- The CSV header, its number of choice columns and the padding of its rows, the BLT title, and a BLT
+  name that had a `"`.
 - That each text reaches its file, and that the results are whole or absent after a crash, a failing
   disk or two runs at once, and never replace earlier ones.
 - The other exit codes.
-- A contest of 500,000 ballots, which takes about 2 seconds and 450 MB, and one with 75,000 rulings.
+- A contest of 500,000 ballots, which takes about 2 seconds and 450 MB with or without
+  `--max-choices`, and one with 75,000 rulings.
