@@ -134,34 +134,39 @@ off count as discarded in the reports, for the reason `max_choices`.
 
 ## What's proved, and what's tested
 ### Proved
-These hold for any contest, grids, corrections and rulings. The proofs start once the JSON and CSV
-files have been parsed and each ruling has been matched to its copy, and end at the text of the
-rankings and the figures for the reports. They don't rule out a panic or running out of memory.
+These hold for any contest, and for the ballots, corrections and rulings as the program has read them.
+Reading the files, and finding the ballot that each correction or ruling names, are only tested. So
+the figures would still add up if a row were lost or made up there, and [REVIEWS.md](REVIEWS.md) has
+cases of both. The proofs end at the text of the rankings and the figures for the reports. They don't
+rule out a panic or running out of memory.
 
 **Copies and rulings**
 - At most one copy of an identifier is exported.
 - A copy stands, is superseded, or is held or voided as a copy, just as "Copies" says above.
-- A correction is overruled just as the table of rulings says. Below, a ballot's corrections are its
-  rulings and the corrections that they leave, and the returning officer is one of its reviewers.
+- A correction is overruled just as the table of rulings says.
 - No change to the rulings on other identifiers changes what becomes of a ballot.
 - Whatever the rulings, each entered ballot is received exactly once.
 
 **Each ballot, before any `--max-choices`**
+
+Here a ruling counts as a correction, and the returning officer as a reviewer. Corrections that were
+overruled are left out.
 - A ballot that isn't superseded or held as a copy is held if a reviewer holds it, or if its
   corrections conflict or don't fit. Unless a reviewer voids it, it's also held if it's left with an
   unknown layout, a wrong shape or an unclear box. Otherwise the contest's rules decide.
-- The rules keep, discard, void and hold just what [src/rulebook.stet](src/rulebook.stet) says, which
-  puts the tables above exactly. So a ballot that needs a rule that's left out is held, even for a
-  skipped rank, and so is one whose outcome or ranking depends on an order that wasn't given.
+- The rules keep, discard, void and hold just what the [rulebook](src/rulebook.stet) says. That's the
+  tables of rules and actions above, written out for the prover. That the two agree is only tested.
+- A ballot that reaches the rules is held if it needs one that's left out, even for a skipped rank, or
+  if its outcome or ranking depends on an `order` that wasn't given.
 - A ballot that reaches the rules with no tie, skipped rank, repeated name or withdrawn candidate is
   exported whole, or is blank. No preference passes a gap or wins a tie unless a rule says so.
-- Unless its ballot is superseded, only a reviewer or a supplied rule discards a mark. That rule's
-  fault is really on the ballot: at the mark for `skip`, at or above it for `stop`, and anywhere for
-  `invalid`.
+- Unless its ballot is superseded, only a reviewer or a supplied rule discards a mark. The ballot
+  really has that rule's fault: at the mark for `skip`, at its rank or an earlier one for `stop`, and
+  anywhere for `invalid`.
 - No ranking has a candidate twice, or one who withdrew.
-- Each preference has a mark in the row where the layout prints that candidate, which was entered as
-  `x` or `X` or given by a reviewer, and which no reviewer erased or left out of a new grid.
-  Preferences keep their ranks' order.
+- Each preference comes from a mark in the row where the layout prints that candidate. The mark was
+  entered as `x` or `X`, or given by a reviewer, and no reviewer erased it or left it out of a new grid.
+- Preferences keep the order of their ranks.
 - Each mark that was entered, or added by a correction that was applied, is exported, discarded or
   held exactly once. No other mark is, and a mark is held only with its ballot.
 
@@ -182,15 +187,17 @@ rankings and the figures for the reports. They don't rule out a panic or running
 - The table of rules counts a ballot under each of the contest's five rules that it met, or under
   just the one that voided or held it. One that's held for their order, or never reached them, is
   under none of the five.
-- A run that reads the ballots exits with 0 only if the results were saved and count none as held.
+- Once the input is accepted, a run exits with 0 only if saving reported no failure and the figures
+  count no ballot as held.
 
 **The rankings**
 - Each exported ranking has one group, whose count is the number of ballots with that ranking. The
   counts add up to the reconciliation's exported ballots.
 - Read back, `rankings.csv` and `rankings.blt` give each group's count and its candidates in order,
   and no other group. The BLT file also gives the withdrawals, and the names in their numbers' order.
-- Both texts are made from the contest and the exported rankings alone, in whatever order those
-  come. An identifier affects a ballot's ranking only by finding its corrections, rulings and copies.
+- Both files depend only on the contest, any `--max-choices` and the exported rankings, and not on the
+  order of those rankings.
+- An identifier affects a ballot's ranking only by finding its corrections, rulings and copies.
 
 ### Checked at run time
 - No layout prints a candidate twice, each name is one line, and an `order` lists its three rules
@@ -202,7 +209,9 @@ rankings and the figures for the reports. They don't rule out a panic or running
   hands the figures to the reports.
 - That the order of the ballots, corrections and rulings changes no figure, nor which rankings are
   exported. Generated contests are run both ways round, and compared with a separate plain model.
-- That stray quotes hide no row, and that a second header isn't taken for a ballot.
+- That stray quotes in full rows below the header hide no row. One in the header, or in a row that
+  leaves off its last cells, can hide rows with no warning.
+- That a second header isn't taken for a ballot.
 - That the rulebook means what this page says. The rules are compared with a separate plain model on
   every grid of three rows and four ranks, under generated rules and in each order.
 - The reasons in the reports other than the contest's five rules and those of discarded marks.
@@ -212,6 +221,6 @@ rankings and the figures for the reports. They don't rule out a panic or running
   name that had a `"`.
 - That each text reaches its file, and that the results are whole or absent after a crash, a failing
   disk or two runs at once, and never replace earlier ones.
-- The other exit codes.
+- The other exit codes, including 2 for input that's refused.
 - A contest of 500,000 ballots, which takes about 2 seconds and 450 MB with or without
   `--max-choices`, and one with 75,000 rulings.
