@@ -87,3 +87,65 @@ Each was seen, follows README.md or NOTES.md, and could hurt a user.
 - **Two candidates can have one name in `rankings.blt`,** as `O"B` and `O'B` do.
 - **`reconciliation.csv` is accepted as a manifest.** Its `all batches` row doubles the number received,
   and the extra ballots are held as never entered.
+
+## 2027-01-08, second review, at ed66351
+
+One new bug, which needs an unusual heading. None was found in the reports. The code is as it was for
+the first review, so its three bugs are still open.
+
+**Tried, on the built program**
+- The six reports, which the first review's model didn't cover: 1,000 generated contests of 100
+  ballots, which met all 22 reasons. Each row, figure and status agreed with a separate model.
+- 3,567 held ballots with quotes, formula signs, line breaks and invisible characters in their four
+  cells. Each one's `held.csv` read back as a ruling, and settled it.
+- Rulings over several rounds, rulings on copies that are alike, and copies together with a manifest.
+- Odd headings, blank rows, huge numbers, and the file names and line numbers in `decisions.csv`.
+- Exit codes after an interrupt, a limit on file size and a full standard output. None misleads.
+- 200,000 layouts, 100 candidates, 5,000 preferred batches, 500,000 corrections, 16,000 columns, and
+  every way of naming a copy among 500,000 ballots. Each took under 3 s.
+
+### Bugs
+The numbers go on from the first review's, and the contest is `example/contest.json`.
+
+**4. A no-break space after a heading hides an optional column, or a second header.** Text that's
+pasted from a web page can have one. Here `~` stands for it (U+00A0).
+
+    ballots.csv  batch,ballot,layout,grid       rulings.csv  ballot,batch~,action,by
+                 p,1,web,x../.x./...                         1,q,invalid,RO
+
+- Right: exit code 2, since batch `q` has no ballot `1`, and README.md says that a ruling that matches
+  no ballot stops the run. It does stop if the space is an ordinary one, and below the header a
+  no-break space around a cell is dropped like any other.
+- Seen: exit code 0 and no warning. Batch `p`'s ballot is voided, and the ruling is `applied`.
+
+Likewise the correction `1,invalid,2` below `ballot,action,row~` voids the whole ballot with exit code
+0, where NOTES.md has it refused, and `reviewer~` leaves `by` empty in `decisions.csv`.
+
+    batch,ballot,layout,grid
+    p,1,web,x../.../...
+    ballot~,batch,layout,grid
+    1,q,web,x../.../...
+
+- Right: exit code 2, since NOTES.md says that a second header stops the run.
+- Seen: exit code 1 and three received. The header is held as a ballot, and both copies of ballot `1`
+  are exported, as `2,Ben Lindqvist`.
+
+### For the owner to decide
+Each was seen, follows README.md or NOTES.md, and could hurt a user.
+- **Voiding one of two identical copies voids both, with exit code 0.** `held.csv` gives each its own
+  row, so it's natural to write `invalid` on just the second, and the voter then has no vote. With
+  `count` on the first as well, the ballot stays held. Only `count` alone keeps the vote.
+- **A ballot that's entered twice hides one that was never entered.** With three received and the rows
+  `1`, `2` and `1`, a `count` on `1` gives exit code 0 and none missing. If nothing was missed, and the
+  manifest rightly says two, the run is refused even with that ruling, until a file is edited.
+- **A ballot can't be voided after an earlier ruling on it,** if the earlier rulings are still passed
+  as README.md says. `mark` in one round and `invalid` in the next leave it held as
+  `corrections_conflict`, so the first ruling has to come off the record.
+- **The `candidate` cell of `held.csv` isn't checked.** Changing Ben to Chloé there, and ruling `mark`
+  without changing `row`, exports a vote for Ben, with exit code 0.
+- **`decisions.csv` is accepted as rulings.** A reviewer's `invalid` that it lists as `overruled` is then
+  applied as a ruling, with exit code 0.
+- **Spaces between boxes count as marks.** `x . ./. x ./. . .` has eight marks entered. After a `grid`
+  ruling, `discards.csv` names a candidate for six of them, two for Amara, whose row was empty.
+- **A wrong symbol for the empty box makes a huge `held.csv`.** 100,000 ballots of 10 candidates with `o`
+  for `.` (12 MB) took 12 s and 3 GB of memory, and wrote 1.4 GB, since each box's row repeats the grid.
