@@ -835,3 +835,32 @@ test "a limit that isn't a whole number from 1, or a second one, is refused" wit
     expect read_file("out/rankings.csv") is none
   })
 }
+
+const held_header = "\u{feff}batch,ballot,entered_layout,entered_grid,reason,candidate,row,rank,action,layout,grid,by\n"
+
+fn write_ballots(rows: Str) {
+  write_file("ballots.csv", "batch,ballot,layout,grid\n{rows}\n")
+}
+
+// Takes the rows of a held.csv that has been filled in.
+fn write_rulings(rows: Str, file: Str = "rulings.csv") { write_file(file, "{held_header}{rows}\n") }
+
+fn expect_stop(outcome: CommandResult, message: Str) {
+  expect outcome == refusal(2, message)
+  expect read_file("out/rankings.csv") is none
+}
+
+test "voiding just one of two copies that are alike stops the run" with scenarios {
+  with_tool(() => {
+    write_ballots("p,1,web,x../.../...\np,1,web,x../.../...")
+    write_rulings("""
+      p,1,web,x../.../...,duplicate_id,,,,{each(",,,", "count,,,RO")}
+      p,1,web,x../.../...,duplicate_id,,,,invalid,,,RO
+      """)
+    expect_stop(
+      run_with_rulings(),
+      `rulings.csv: line 3: "1" has 2 copies that are alike, and invalid would void them all. `
+        + "Give each an invalid row in this file, or rule count alone to keep one copy",
+    )
+  })
+}
