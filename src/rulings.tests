@@ -132,3 +132,51 @@ test "a row of held.csv matches its own ballot, whatever was entered" (pieces: [
   for row in rows { csv.add_exact_row(edit filled, row, ',') }
   expect parse_rows(filled, [held]) == [[:invalid]]
 }
+
+// The first two share an identifier, and the last two a batch.
+const kinds: List<Ballot> = [
+  ballot("1", "web", "x../.../...", "south"),
+  ballot("1", "web", "x../.../..."),
+  ballot("2", "web", "x../.../..."),
+]
+
+type Kind = Int where 0 <= it < 3
+type CopyCount = Int where 1 <= it <= 3
+data Row { kind: Kind, is_invalid: Bool, gives_grid: Bool }
+
+fn Row.text(self) -> Text {
+  named = kinds[@kind]
+  grid: Str = if @gives_grid { named.grid } else { "" }
+  "{named.id},{named.batch},{grid},{if @is_invalid { "invalid" } else { "count" }},RO\n"
+}
+
+fn invalid_rows(file: [Row], kind: Int) -> Int {
+  file.count(row => row.is_invalid and row.kind == kind)
+}
+
+test "invalid never voids more copies than its file has rows for, and enough rows will do" (
+  copies: [CopyCount; 3],
+  files: [List<Row>; 2],
+) {
+  var received = List<Ballot>()
+  for kind, count in copies { received += List.filled(count, kinds[kind]) }
+
+  var ruled = Rulings {}, finder = Finder(received)
+  for file in files {
+    text = "ballot,batch,entered_grid,action,by\n" + file.map(row => row.text()).join("")
+    ruled.add_file("rulings.csv", text, edit finder) catch _ {
+      expect file.any(row => row.is_invalid and invalid_rows(file, row.kind) < copies[row.kind])
+      return
+    }
+  }
+
+  decisions = settling.settle_all(sample_contest(), received, Corrections {}, ruled)
+  for file in files {
+    for row in file.filter(row => row.is_invalid) {
+      voided = decisions.count(
+        each => each.ballot == kinds[row.kind] and each.verdict.reasons.has(:reviewer_invalid)
+      )
+      expect voided <= invalid_rows(file, row.kind)
+    }
+  }
+}
