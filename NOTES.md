@@ -23,6 +23,7 @@
 12. With `--max-choices N`, no ranking has more than N preferences, and each is the start of the
     ranking that its ballot has without the option.
 13. `--max-choices` never changes whether a ballot is exported, blank, invalid or held.
+14. `invalid` never voids more copies than its file has rows for.
 
 ## Other rules that a user would notice
 - A ballot is held if it has an unclear mark anywhere, an unknown layout, or a grid of the wrong

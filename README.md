@@ -104,6 +104,9 @@ open the columns as text, or it may save the identifier `007` as `7`.
   aren't applied. Corrections don't say which copy they mean, so the standing one is held as
   `duplicate_id` until its rulings overrule them all.
 - When none stands, they're held as `duplicate_id`, except that those ruled only `invalid` are voided.
+- Copies that are alike share their rulings. So an `invalid` that matches several stops the run, unless
+  its own file has at least as many `invalid` rows for them as there are copies. To keep one, rule
+  `count` alone.
 
 **The manifest** ([example](example/manifest.csv)) is optional, and says how many ballots each `batch`
 `received`. One file has to list every batch. Without it, the ballots received are the rows of the

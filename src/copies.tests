@@ -1,6 +1,7 @@
 // Compares whole contests with a plain model of README.md's rules for rulings and copies.
 import ./contest { Candidate, Contest }
 import ./corrections { Corrections }
+import ./input { BadInput }
 import ./rankings
 import ./reconciliation
 import ./reports
@@ -56,6 +57,13 @@ fn World.corrections(self) -> List<(Id, Deed)> {
 
 fn World.rulings_on(self, vote: Vote) -> List<Deed> {
   @cast().filter(other => other.ballot() == vote.ballot()).flat_map(other => other.rulings())
+}
+
+fn World.lacks_invalid_rows(self) -> Bool {
+  @cast().any(vote => {
+    alike = @cast().count(other => other.ballot() == vote.ballot())
+    0 < @rulings_on(vote).count(deed => deed is :invalid) < alike
+  })
 }
 
 fn World.standing(self, id: Id) -> Int? {
@@ -132,14 +140,17 @@ fn World.expected(self, election: Contest, at: Int) -> (Outcome, List<Candidate>
   (decision.verdict.outcome, decision.ranking)
 }
 
-fn World.run(self, election: Contest) -> List<Decision> {
+// Each ruling is written on `repeats` rows.
+fn World.run(self, election: Contest, repeats: Size) -> List<Decision> {
   var reviews = "ballot,action,row,rank,layout,note\n"
   for (id, deed) in @corrections() { reviews.add("{id.name},{deed.action},{deed.details}\n") }
 
   var rows = "batch,ballot,entered_layout,entered_grid,action,row,rank,layout,grid,by\n"
   for vote in @cast() {
     named = "{vote.batch.name},{vote.id.name},{vote.entered.layout},{vote.entered.grid}"
-    for deed in vote.rulings() { rows.add("{named},{deed.action},{deed.details},RO\n") }
+    for deed in vote.rulings() {
+      rows.add("{named},{deed.action},{deed.details},RO\n".repeat(repeats))
+    }
   }
 
   received = @cast().map(vote => vote.ballot())
@@ -154,7 +165,13 @@ test "rulings and copies match the model, in any order, and add up" (worlds: Lis
   for world in worlds {
     election.rules.preferred_batches =
       world.preferred.filter_map(batch => batch).map(batch => copy batch.name)
-    decisions = world.run(election)
+    var repeats = 1
+    if world.lacks_invalid_rows() {
+      expect world.run(election, repeats) fails BadInput { .. }
+      repeats = world.cast().size
+    }
+
+    decisions = world.run(election, repeats)
     for at, decision in decisions {
       expect (decision.verdict.outcome, decision.ranking) == world.expected(election, at)
     }
@@ -169,7 +186,7 @@ test "rulings and copies match the model, in any order, and add up" (worlds: Lis
       if edit vote is some(cast) { cast.deeds.reverse() }
     }
 
-    again = reordered.run(election)
+    again = reordered.run(election, repeats)
     expect reconciliation.reconcile(again) == counts
     expect reports.rules_csv(election.rules, again) == reports.rules_csv(election.rules, decisions)
     expect rankings.group(again.map(each => each.ranking))

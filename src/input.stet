@@ -7,6 +7,8 @@ pub data BadInput { message: Text }
 
 pub fn bad_input(take message: Text) -> BadInput { BadInput { message } }
 
+pub fn mistake_at(line: Int, message: Str) -> BadInput { bad_input("line {line}: {message}") }
+
 // A CSV file with a header, which is read a row at a time.
 pub type Sheet {
   reader: csv.Reader,
@@ -67,4 +69,4 @@ pub fn Sheet.required(self, column: Str) -> Str {
 
 pub fn Sheet.line(self) -> Int { @reader.line }
 
-pub fn Sheet.mistake(self, message: Str) -> BadInput { bad_input("line {@reader.line}: {message}") }
+pub fn Sheet.mistake(self, message: Str) -> BadInput { mistake_at(@reader.line, message) }

@@ -2,7 +2,7 @@
 import csv
 import ./ballots { Ballot }
 import ./corrections { Correction, Entry }
-import ./input { Sheet }
+import ./input { Sheet, mistake_at }
 
 pub data Rulings {
   by_copy: Map<Ballot, List<Correction>> = Map(),  // copies that are alike share their rulings
@@ -65,7 +65,7 @@ fn describe(ballot: Ballot, is_filled: [Bool]) -> Description {
   cells
 }
 
-data Matches { first: Int, are_alike: Bool = true }
+data Matches { first: Int, count: Int = 0, are_alike: Bool = true }
 
 // The ballots are indexed once for each choice of filled columns that a ruling makes, since a file
 // may rule on thousands of copies of one identifier.
@@ -75,6 +75,7 @@ fn index_by(ballots: [Ballot], is_filled: [Bool]) -> Map<Description, Matches> {
   var index = Map<Description, Matches>()
   for at, ballot in ballots {
     edit found = index.get_or_insert(describe(ballot, is_filled), Matches { first: at })
+    found.count += 1
     if ballot != ballots[found.first] { found.are_alike = false }
   }
 
@@ -104,8 +105,8 @@ fn Finder.meaning(edit self, sheet: Sheet, column: Int, id: Str = "") -> Text {
   fail sheet.mistake("{naming_columns[column]} could mean \"{cell}\" or \"{unescaped}\"")
 }
 
-// Returns the position of the first ballot that the sheet's row matches.
-fn Finder.match_row(edit self, sheet: Sheet) -> Int {
+// The ballots that the sheet's row matches have to be alike.
+fn Finder.match_row(edit self, sheet: Sheet) -> Matches {
   _ = sheet.required("ballot")
   id = @meaning(sheet, 0)
   var wanted: Description = [id, "", "", ""]
@@ -118,19 +119,38 @@ fn Finder.match_row(edit self, sheet: Sheet) -> Int {
     )
   }
 
-  found.first
+  found
 }
+
+// One file's `invalid` rows for a ballot and the copies that are like it.
+data Voiding { first_line: Int, copies: Int, rows: Int = 0 }
 
 pub fn Rulings.add_file(edit self, file: Str, text: Str, edit finder: Finder) {
   var sheet = Sheet.open(text, ["ballot", "action", "by"], naming_columns + detail_columns)
+  var voidings = Map<Ballot, Voiding>()
   while sheet.next() {
     if sheet.cell("action").is_empty() { continue }
-    at = finder.match_row(sheet)
+    found = finder.match_row(sheet)
     ruling = corrections.parse_row(sheet, actions, detail_columns)
     by = sheet.required("by")
-    ballot = finder.ballots[at]
+    ballot = finder.ballots[found.first]
     @by_copy.get_or_insert(ballot, []).push_unique(ruling)
     entry = Entry { file, line: sheet.line(), ballot_id: ballot.id, change: ruling, by }
-    @entries.push((entry, at))
+    @entries.push((entry, found.first))
+    if ruling is :invalid {
+      first = Voiding { first_line: entry.line, copies: found.count }
+      voidings.get_or_insert(ballot, first).rows += 1
+    }
+  }
+
+  // With fewer rows than copies, the officer may have meant to leave the voter one.
+  for ballot, voiding in voidings {
+    if voiding.rows < voiding.copies {
+      fail mistake_at(
+        voiding.first_line,
+        "\"{ballot.id}\" has {voiding.copies} copies that are alike, and invalid would void "
+          + "them all. Give each an invalid row in this file, or rule count alone to keep one copy",
+      )
+    }
   }
 }
