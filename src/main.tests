@@ -864,3 +864,38 @@ test "voiding just one of two copies that are alike stops the run" with scenario
     )
   })
 }
+
+const line_break_message = "a cell has a line break, so a stray quote may be hiding rows"
+
+test "a stray quote in the header hides no ballot" with scenarios {
+  with_tool(() => {
+    write_file(
+      "ballots.csv",
+      """
+        batch,ballot,layout,grid,"note
+        p,1,web,x../.../...,torn
+        p,2,web,x../.../...,"
+        p,3,web,.../x../...,
+        """,
+    )
+    expect_stop(
+      run_command("contest.json ballots.csv --out out"),
+      "ballots.csv: line 1: {line_break_message}",
+    )
+  })
+}
+
+test "a stray quote in a short row hides no correction or ruling" with scenarios {
+  (option, text) = each(
+    ("--corrections", "ballot,action,note,row,rank\n1,invalid,\"\n2,invalid,\",,\n"),
+    ("--rulings", "ballot,action,by,note,row,rank\n1,invalid,RO,\"\n2,invalid,RO,\",,\n"),
+  )
+  with_tool(() => {
+    write_ballots("p,1,web,x../.../...\np,2,web,.../x../...")
+    write_file("ditto.csv", text)
+    expect_stop(
+      run_command("contest.json ballots.csv {option} ditto.csv --out out"),
+      "ditto.csv: line 2: {line_break_message}",
+    )
+  })
+}
