@@ -22,3 +22,41 @@ test "wherever notes have stray quotes, every row is read or the file is refused
     }
   }
 }
+
+fn rows_in(text: Str) -> List<List<Text>> {
+  var sheet = Sheet.open(text, ["a"]), rows = List<List<Text>>()
+  while sheet.next() { rows.push(sheet.reader.row) }
+  rows
+}
+
+const symbols: List<Text> = ["x", ",", `"`, "\n", "\r"]
+
+test "in any file that's accepted, each line below the header is a row, or has nothing in it" {
+  length = 7
+  for number in 0..symbols.size.pow(length) {
+    rest = List.filled_by(length, at => symbols[number / symbols.size.pow(at) % symbols.size])
+    text = "a," + rest.join("")
+    rows = rows_in(text) catch _ { continue }
+
+    var apart = List<List<Text>>()
+    for line in text.replace("\r", "\n").lines()[1..] { apart += csv.rows(line, ',') }
+    expect rows == apart.filter(row => row.any(cell => not cell.is_empty()))
+  }
+}
+
+test "a line break in any heading or cell is refused, on the line where its row starts" {
+  (row, column) = (each(0..3), each(0..2))
+  (before, after) = (each("", "torn, "), each("", "taped"))
+
+  // The last of these is also a mistake in CSV, a line further down.
+  (line_break, closing) = each(("\n", `"`), ("\r", `"`), ("\r\n", `"`), ("\n\n", `"`), ("\n", `"5`))
+
+  var cells: List<List<Text>> = [["a", "note"], ["1", `"b, ""c"""`], ["", ""]]
+  file = "\n" + cells.map(each => each.join(",")).join("\n\n")
+  expect rows_in(file) == [["1", `b, "c"`]]
+
+  cells[row][column] = "\"{before}{line_break}{after}{closing}"
+  expect rows_in("\n" + cells.map(each => each.join(",")).join("\n\n")) fails BadInput {
+    message: "line {2 * row + 2}: a cell has a line break, so a stray quote may be hiding rows",
+  }
+}
