@@ -24,6 +24,8 @@
     ranking that its ballot has without the option.
 13. `--max-choices` never changes whether a ballot is exported, blank, invalid or held.
 14. `invalid` never voids more copies than its file has rows for.
+15. In a file that's accepted, every line below the header is read as its own row, unless it has
+    nothing in it.
 
 ## Other rules that a user would notice
 - A ballot is held if it has an unclear mark anywhere, an unknown layout, or a grid of the wrong
@@ -36,8 +38,6 @@
   by an invisible character, or by `"` and `'`.
 - A row with no batch or identifier stops the run. A row with nothing in it isn't a ballot.
 - A second header stops the run, since the rows below it may have their columns in another order.
-- A quoted cell may span lines. But if two of a row's lines each have enough commas for the columns
-  that are read (three in a ballot file), it stops the run, since stray `"` may have joined rows.
 - Corrections have no order, and identical ones count once. A ballot is held as entered if a reviewer
   holds it, if one box is both marked and erased, if it's given two layouts, if `invalid` comes with
   any other correction, or if a correction is outside the grid or erases an empty box.

@@ -32,6 +32,10 @@ evidence. For a start, fill in a copy of `private/held.csv`, and pass it with `-
 ## Input
 The files are UTF-8. CSV files have one header, and any extra columns are ignored.
 
+Each row is one line. A heading or a cell with a line break (CR or LF) stops the run, even in an extra
+column, since it can't be told from rows that stray quotes have hidden. The message gives the line
+where that row starts. Within a line, a quoted cell may have commas and doubled quotes.
+
 **Ballots** have the columns `batch`, `ballot` (an identifier, which only copies share), `layout`
 and `grid`. A grid gives the printed rows from the top, separated by `/`, with one symbol for each
 rank: `x` for a mark, `.` for an empty box, and `?` for an unclear one. So `.x./.../x..` ranks the
@@ -212,8 +216,7 @@ overruled are left out.
   hands the figures to the reports.
 - That the order of the ballots, corrections and rulings changes no figure, nor which rankings are
   exported. Generated contests are run both ways round, and compared with a separate plain model.
-- That stray quotes in full rows below the header hide no row. One in the header, or in a row that
-  leaves off its last cells, can hide rows with no warning.
+- That each line of an accepted file is read as its own row, wherever its quotes are.
 - That a second header isn't taken for a ballot.
 - That the rulebook means what this page says. The rules are compared with a separate plain model on
   every grid of three rows and four ranks, under generated rules and in each order.

@@ -28,9 +28,9 @@ test "a file is refused if two columns could be the grid" {
 
 type Odd = Int where 0 <= it < 6
 
-const odd_cells: List<Text> = ["1", "a,b", `"`, "two\nlines", "é", "x./.x"]
+const odd_cells: List<Text> = ["1", "a,b", `"`, "two\u{2028}lines", "é", "x./.x"]
 
-test "no ballot is lost or changed, whatever its cells hold" (rows: List<[Odd; 4]>) {
+test "no ballot is lost or changed, whatever its line holds" (rows: List<[Odd; 4]>) {
   var text: Text = header
   for row in rows {
     csv.add_exact_row(edit text, row.map(at => odd_cells[at]), ',')

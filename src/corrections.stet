@@ -73,7 +73,7 @@ pub fn parse_row(sheet: Sheet, actions: [Str], detail_columns: [Str]) -> Correct
 
 // An unknown identifier is refused, or the ballot that was meant would be counted uncorrected.
 pub fn Corrections.add_file(edit self, file: Str, text: Str, ballot_ids: Set<Text>) {
-  var sheet = Sheet.open(text, ["ballot", "action"], reviewer_details)
+  var sheet = Sheet.open(text, ["ballot", "action"])
   while sheet.next() {
     id = sheet.required("ballot")
     if not ballot_ids.has(id) { fail sheet.mistake("there's no ballot \"{id}\"") }

@@ -17,10 +17,12 @@ test "each action is read, and reviewers who agree count once" {
   expect all.of("3").is_empty()
 }
 
-test "a note may span lines, or have many commas" {
-  note = each("JK, LM\nsmudged, but clear", "JK, LM, AO, BL, CM, DP")
-  all = parse_rows("1,hold,,,,\"{note}\"\n2,hold,,,,")
+test "a note may have many commas, but can't span lines" {
+  all = parse_rows("1,hold,,,,\"JK, LM, AO, BL, CM, DP\"\n2,hold,,,,")
   expect all.of("1") == [:hold] and all.of("2") == [:hold]
+  expect parse_rows("1,hold,,,,\"JK, LM\nsmudged, but clear\"\n2,hold,,,,") fails BadInput {
+    message: "line 2: a cell has a line break, so a stray quote may be hiding rows",
+  }
 }
 
 test "a correction that can't be understood stops the run" {

@@ -10,16 +10,35 @@ pub fn bad_input(take message: Text) -> BadInput { BadInput { message } }
 pub fn mistake_at(line: Int, message: Str) -> BadInput { bad_input("line {line}: {message}") }
 
 // A CSV file with a header, which is read a row at a time.
-pub type Sheet {
-  reader: csv.Reader,
-  needed_columns: List<Text>,
-  used_column_count: Int,  // leaves out notes, and any other columns that are ignored
-}
+pub type Sheet { reader: csv.Reader, needed_columns: List<Text> }
 
 // The header of a file that was joined to another may still have its byte-order mark.
 fn column_name(heading: Str) -> Text { heading.trim_prefix("\u{feff}").trim().lower_ascii() }
 
-pub fn Sheet.open(text: Str, needed_columns: [Str], optional_columns: [Str] = []) -> Sheet {
+const line_breaks = ascii_set("\r\n")
+const line_break_message = "a cell has a line break, so a stray quote may be hiding rows"
+
+// Two stray quotes, such as ditto marks, are valid CSV: they make one cell of all that's between
+// them. That can't be told from a real note, so each row has to be one line.
+fn read_row(edit reader: csv.Reader) -> Bool {
+  has_row = reader.next() catch e {
+    // The row has run on past its first line, which is the one to mend.
+    if e.line > reader.line { fail mistake_at(reader.line, line_break_message) }
+    fail bad_input("{e}")
+  }
+
+  if has_row and reader.row.any(cell => cell.find_in(line_breaks) is not none) {
+    fail mistake_at(reader.line, line_break_message)
+  }
+
+  has_row
+}
+
+pub fn Sheet.open(text: Str, needed_columns: [Str]) -> Sheet {
+  // The header has to be one line too.
+  var header = csv.reader(text, ',')
+  _ = read_row(edit header)
+
   var reader = csv.named_reader(text, ',') catch e { fail bad_input("{e}") }
   reader.rename_columns(column_name) catch e { fail bad_input("{e}") }
   for column in needed_columns {
@@ -28,34 +47,21 @@ pub fn Sheet.open(text: Str, needed_columns: [Str], optional_columns: [Str] = []
     }
   }
 
-  used_column_count =
-    reader.names.count(name => needed_columns.has(name) or optional_columns.has(name))
-  Sheet { reader, needed_columns: needed_columns.map(column => copy column), used_column_count }
+  Sheet { reader, needed_columns: needed_columns.map(column => copy column) }
 }
 
 fn Sheet.is_at_header(self) -> Bool {
   @needed_columns.all(column => @reader.row.any(cell => column_name(cell) == column))
 }
 
-// Two stray quotes, such as ditto marks, are valid CSV: they make one cell of all that's between
-// them. So a row is suspect if several of its lines have enough commas to be rows themselves.
-fn Sheet.may_hide_rows(self) -> Bool {
-  if not @reader.row.any(cell => cell.has('\n')) { return false }
-  @reader.row.join(",").lines().count(line => line.split(',').count() >= @used_column_count) > 1
-}
-
 // Passes over rows with nothing in them, which spreadsheets often leave at the end.
 pub fn Sheet.next(edit self) -> Bool {
-  loop {
-    has_row = @reader.next() catch e { fail bad_input("{e}") }
-    if not has_row { return false }
+  while read_row(edit @reader) {
     if @is_at_header() { fail @mistake("this is a second header") }
-    if @may_hide_rows() {
-      fail @mistake("a quoted cell may hide other rows, so close its quote on this line")
-    }
-
     if @reader.row.any(cell => not cell.is_blank()) { return true }
   }
+
+  false
 }
 
 // A column that the file leaves out is empty.

@@ -232,6 +232,8 @@ test "a bad input file is named, and nothing is written" with scenarios {
   })
 }
 
+const line_break_message = "a cell has a line break, so a stray quote may be hiding rows"
+
 test "ditto marks in a column of notes hide no ballot, correction or batch" with scenarios {
   (option, text) = each(
     ("", "batch,ballot,layout,grid,note\nb,1,web,x../.../...,\"\nb,2,web,.../x../...,\"\n"),
@@ -240,10 +242,8 @@ test "ditto marks in a column of notes hide no ballot, correction or batch" with
   )
   with_tool(() => {
     write_file("ditto.csv", text)
-    expect run_command("contest.json online.csv {option} ditto.csv --out out") == refusal(
-      2,
-      "ditto.csv: line 2: a quoted cell may hide other rows, so close its quote on this line",
-    )
+    expect run_command("contest.json online.csv {option} ditto.csv --out out")
+      == refusal(2, "ditto.csv: line 2: {line_break_message}")
   })
 }
 
@@ -864,8 +864,6 @@ test "voiding just one of two copies that are alike stops the run" with scenario
     )
   })
 }
-
-const line_break_message = "a cell has a line break, so a stray quote may be hiding rows"
 
 test "a stray quote in the header hides no ballot" with scenarios {
   with_tool(() => {

@@ -126,7 +126,7 @@ fn Finder.match_row(edit self, sheet: Sheet) -> Matches {
 data Voiding { first_line: Int, copies: Int, rows: Int = 0 }
 
 pub fn Rulings.add_file(edit self, file: Str, text: Str, edit finder: Finder) {
-  var sheet = Sheet.open(text, ["ballot", "action", "by"], naming_columns + detail_columns)
+  var sheet = Sheet.open(text, ["ballot", "action", "by"])
   var voidings = Map<Ballot, Voiding>()
   while sheet.next() {
     if sheet.cell("action").is_empty() { continue }
