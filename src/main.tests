@@ -897,3 +897,18 @@ test "a stray quote in a short row hides no correction or ruling" with scenarios
     )
   })
 }
+
+test "a second file after --rulings isn't taken for ballots" with scenarios {
+  with_tool(() => {
+    write_ballots("p,1,web,x../.x./...\np,1,web,.../x../...")
+    write_rulings("p,1,web,x../.x./...,duplicate_id,,,,count,,,RO", "held1.csv")
+    write_rulings("p,1,web,x../.x./...,duplicate_id,,2,2,erase,,,RO", "held2.csv")
+    expect_stop(
+      run_command("contest.json ballots.csv --rulings held1.csv held2.csv --out out"),
+      "held2.csv: line 1: these are rulings, and each file of rulings needs its own --rulings",
+    )
+
+    _ = run_command("contest.json ballots.csv --rulings held1.csv --rulings held2.csv --out out")
+    expect lines_of("out/rankings.csv")[1..] == ["1,Ben Lindqvist,,"]
+  })
+}
