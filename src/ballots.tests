@@ -79,3 +79,40 @@ test "two files that are joined give just their own ballots, or are refused" (
   joined: List<Ballot>? = parse(first + second) catch _ { none }
   expect joined is none or joined == apart
 }
+
+const rulings_message = "these are rulings, and each file of rulings needs its own --rulings"
+
+// The first three are what a file of rulings needs.
+const ruling_cells: List<(Text, Text)> = [
+  ("ballot", "1"),
+  ("Action", "invalid"),
+  (" by", "RO"),
+  ("batch", "north"),
+  ("layout", ""),
+  ("grid", ""),
+  ("note", "torn"),
+]
+
+test "a file of rulings adds no ballot, whatever its columns, even below a file of ballots" (
+  has_optional: [Bool; 4],
+  positions: [u8; 7],
+  row_count: u8,
+) {
+  cells = [0, 1, 2, 3, 4, 5, 6]
+    .filter(at => at < 3 or has_optional[at - 3])
+    .sorted_by(at => positions[at])
+    .map(at => ruling_cells[at])
+  row = cells.map(cell => cell.1).join(",") + "\n"
+  rulings = cells.map(cell => cell.0).join(",") + "\n" + row.repeat(row_count % 3)
+  expect parse(rulings) fails BadInput { message: "line 1: {rulings_message}" }
+
+  padding = ",".repeat(max(cells.size - 4, 0))
+  above = "batch,ballot,layout,grid{padding}\nnorth,1,A,x{padding}\n"
+  expect parse(above).size == 1
+  expect parse(above + rulings) fails BadInput { .. }
+}
+
+test "a column for action or for by, without the other, is ignored" {
+  expect parse("batch,ballot,layout,grid,{each("action", "by")}\naction,by,A,x,invalid\n")
+    == [Ballot { batch: "action", id: "by", layout: "A", grid: "x" }]
+}
