@@ -17,7 +17,7 @@
 7. The results are written whole or not at all, and never over earlier results.
 8. At most one copy of an identifier is exported.
 9. The order of files and rows changes no ranking or figure.
-10. Rulings never change the number received.
+10. Rulings never change the number received, and a file of rulings never adds a ballot.
 11. A correction is overruled only as the table of rulings in README.md says, and a ruling affects
     only its own identifier's ballots.
 12. With `--max-choices N`, no ranking has more than N preferences, and each is the start of the
@@ -38,6 +38,7 @@
   by an invisible character, or by `"` and `'`.
 - A row with no batch or identifier stops the run. A row with nothing in it isn't a ballot.
 - A second header stops the run, since the rows below it may have their columns in another order.
+  So does the header of a file of rulings below ballots: a row with `ballot`, `action` and `by`.
 - Corrections have no order, and identical ones count once. A ballot is held as entered if a reviewer
   holds it, if one box is both marked and erased, if it's given two layouts, if `invalid` comes with
   any other correction, or if a correction is outside the grid or erases an empty box.

@@ -39,7 +39,8 @@ where that row starts. Within a line, a quoted cell may have commas and doubled 
 **Ballots** have the columns `batch`, `ballot` (an identifier, which only copies share), `layout`
 and `grid`. A grid gives the printed rows from the top, separated by `/`, with one symbol for each
 rank: `x` for a mark, `.` for an empty box, and `?` for an unclear one. So `.x./.../x..` ranks the
-third printed candidate first, and the top one second.
+third printed candidate first, and the top one second. A file that has both an `action` and a `by`
+column holds rulings, so as a ballot file it stops the run, even with no rows. Either alone is ignored.
 
 **The contest** ([example](example/contest.json)) has a `title`, the `candidates`, those `withdrawn`,
 the `layouts` and the `rules`. A layout is one printing: its number of `ranks`, and its `rows` in order.
@@ -75,8 +76,8 @@ Each names a `ballot` and an `action`. They're applied before the rules.
 | `layout` | `layout` | Says which layout the ballot really has. |
 | `invalid`, `hold` | | Rules on the whole ballot. |
 
-**Rulings** ([example](example/rulings.csv)) are optional, and `--rulings` can be repeated. Each names a
-`ballot` and an `action`, and says who it's `by`. A row with no action is passed over. The columns
+**Rulings** ([example](example/rulings.csv)) are optional, and each file needs its own `--rulings`. Each
+names a `ballot` and an `action`, and says who it's `by`. A row with no action is passed over. The columns
 `batch`, `entered_layout` and `entered_grid`, where filled, say which copy is meant. A ruling that
 matches no ballot, or matches copies that differ in any of those three, stops the run. An empty cell
 fits any copy, so a copy entered with an empty layout or grid can't be named unless something else
@@ -217,7 +218,7 @@ overruled are left out.
 - That the order of the ballots, corrections and rulings changes no figure, nor which rankings are
   exported. Generated contests are run both ways round, and compared with a separate plain model.
 - That each line of an accepted file is read as its own row, wherever its quotes are.
-- That a second header isn't taken for a ballot.
+- That neither a second header nor a file of rulings is taken for ballots.
 - That the rulebook means what this page says. The rules are compared with a separate plain model on
   every grid of three rows and four ranks, under generated rules and in each order.
 - The reasons in the reports other than the contest's five rules and those of discarded marks.

@@ -80,8 +80,6 @@ test "two files that are joined give just their own ballots, or are refused" (
   expect joined is none or joined == apart
 }
 
-const rulings_message = "these are rulings, and each file of rulings needs its own --rulings"
-
 // The first three are what a file of rulings needs.
 const ruling_cells: List<(Text, Text)> = [
   ("ballot", "1"),

@@ -50,14 +50,19 @@ pub fn Sheet.open(text: Str, needed_columns: [Str]) -> Sheet {
   Sheet { reader, needed_columns: needed_columns.map(column => copy column) }
 }
 
-fn Sheet.is_at_header(self) -> Bool {
-  @needed_columns.all(column => @reader.row.any(cell => column_name(cell) == column))
+pub fn Sheet.has_columns(self, columns: [Text]) -> Bool {
+  columns.all(column => @reader.names.has(column))
+}
+
+// Says whether this row could be the header of a file with these columns.
+pub fn Sheet.is_at_header(self, columns: [Text]) -> Bool {
+  columns.all(column => @reader.row.any(cell => column_name(cell) == column))
 }
 
 // Passes over rows with nothing in them, which spreadsheets often leave at the end.
 pub fn Sheet.next(edit self) -> Bool {
   while read_row(edit @reader) {
-    if @is_at_header() { fail @mistake("this is a second header") }
+    if @is_at_header(@needed_columns) { fail @mistake("this is a second header") }
     if @reader.row.any(cell => not cell.is_blank()) { return true }
   }
 
