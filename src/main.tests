@@ -912,3 +912,14 @@ test "a second file after --rulings isn't taken for ballots" with scenarios {
     expect lines_of("out/rankings.csv")[1..] == ["1,Ben Lindqvist,,"]
   })
 }
+
+test "a ruling for one candidate doesn't mark another's box" with scenarios {
+  with_tool(() => {
+    write_ballots("p,1,web,?../.../...")
+    write_rulings("p,1,web,?../.../...,unclear_mark,Chloé Martin,1,1,mark,,,RO")
+    expect_stop(
+      run_with_rulings(),
+      `rulings.csv: line 2: candidate is "Chloé Martin", but row 1 prints "Ben Lindqvist"`,
+    )
+  })
+}
