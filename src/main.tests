@@ -923,3 +923,35 @@ test "a ruling for one candidate doesn't mark another's box" with scenarios {
     )
   })
 }
+
+const rows_of_a: List<Text> = ["Amara Okafor", "Ben Lindqvist", "Chloé Martin", "Dev Patel"]
+const rows_of_b: List<Text> = ["Chloé Martin", "Dev Patel", "Ben Lindqvist", "Amara Okafor"]
+
+test "a ruling on a box is applied just if it names whoever the final layout prints there"
+    with scenarios {
+  (action, row, candidate) = (each("mark", "erase"), each(1, 4), rows_of_a[each(0..4)])
+  (correction, later_ruling, printed) = each(
+    ("", "", rows_of_a[row - 1]),
+    ("1,layout,B", "", rows_of_b[row - 1]),
+    ("", "1,layout,B,RO", rows_of_b[row - 1]),
+    ("1,layout,B", "1,layout,A,RO", rows_of_a[row - 1]),
+  )
+  with_tool(() => {
+    write_ballots("p,1,A,?.../..../..../?...")
+    write_file("corrections.csv", "ballot,action,layout\n{correction}")
+    write_rulings("p,1,,,,{candidate},{row},1,{action},,,RO")
+    write_file("later.csv", "ballot,action,layout,by\n{later_ruling}")
+    outcome = run_command(
+      "contest.json ballots.csv --corrections corrections.csv --rulings rulings.csv "
+        + "--rulings later.csv --out out"
+    )
+    if candidate == printed {
+      expect rows_of("out/private/decisions.csv").has("rulings.csv,2,1,{action},RO,applied")
+    } else {
+      expect_stop(
+        outcome,
+        "rulings.csv: line 2: candidate is \"{candidate}\", but row {row} prints \"{printed}\"",
+      )
+    }
+  })
+}

@@ -4,6 +4,7 @@ import system
 import ./choices { MaxChoices }
 import ./contest { Candidate, Contest }
 import ./corrections { Corrections }
+import ./naming
 import ./rankings { Group }
 import ./reconciliation { Reconciliation }
 import ./reports
@@ -55,6 +56,12 @@ pub fn save(
   // No ranking is longer than the counting program accepts.
   proved require if max_choices is some(limit) {
     every decision in decisions { decision.ranking.size <= limit.count }
+  }
+
+  // No ruling that's applied names one candidate and changes another's box.
+  proved require every ruling in ruled.rows {
+    decisions.get(ruling.first_match) is some(decision)
+      and naming.changes_only_named_box(contest, ruling, decision)
   }
 
   claim before add_text(_, name, text) {

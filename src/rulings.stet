@@ -4,9 +4,16 @@ import ./ballots { Ballot }
 import ./corrections { Correction, Entry }
 import ./input { Sheet, mistake_at }
 
+// One row of a file of rulings.
+pub data Ruling {
+  entry: Entry,
+  first_match: Int,  // the position of the first ballot that it matches
+  candidate: Text,   // as it was written, and may be empty
+}
+
 pub data Rulings {
   by_copy: Map<Ballot, List<Correction>> = Map(),  // copies that are alike share their rulings
-  entries: List<(Entry, Int)> = [],  // each with the position of the first ballot that it matches
+  rows: List<Ruling> = [],
 }
 
 pub fn Rulings.of(self, ballot: Ballot) -> [Correction] {
@@ -136,7 +143,7 @@ pub fn Rulings.add_file(edit self, file: Str, text: Str, edit finder: Finder) {
     ballot = finder.ballots[found.first]
     @by_copy.get_or_insert(ballot, []).push_unique(ruling)
     entry = Entry { file, line: sheet.line(), ballot_id: ballot.id, change: ruling, by }
-    @entries.push((entry, found.first))
+    @rows.push(Ruling { entry, first_match: found.first, candidate: sheet.cell("candidate") })
     if ruling is :invalid {
       first = Voiding { first_line: entry.line, copies: found.count }
       voidings.get_or_insert(ballot, first).rows += 1

@@ -37,7 +37,7 @@ pub fn for_each(
   }
 
   // If any of the copies that a ruling matches stands, the first one does.
-  for (entry, first_match) in ruled.entries {
-    visit(entry, if decisions[first_match].is_corrected { :applied } else { :unused })
+  for ruling in ruled.rows {
+    visit(ruling.entry, if decisions[ruling.first_match].is_corrected { :applied } else { :unused })
   }
 }
