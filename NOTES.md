@@ -26,6 +26,7 @@
 14. `invalid` never voids more copies than its file has rows for.
 15. In a file that's accepted, every line below the header is read as its own row, unless it has
     nothing in it.
+16. No applied ruling names one candidate and changes another's box.
 
 ## Other rules that a user would notice
 - A ballot is held if it has an unclear mark anywhere, an unknown layout, or a grid of the wrong
@@ -51,6 +52,9 @@
   of its preferred batch's copies.
 - A ruling's cell could mean two things if, with and without its `'`, it names two identifiers, or two
   batches, layouts or grids among the copies. The row's other cells aren't used to choose.
+  A `candidate` that's checked could mean two things if it names two of the contest's candidates.
+- A ruling's `candidate` isn't checked if its row prints nobody, because the layout is unknown or has
+  no such row. That ballot is held anyway.
 - In decisions.csv, a reviewer's `hold` is `applied` when it's what holds the ballot.
 - A correction shows as `overruled` even if its ballot is held as entered. But when no copy stands,
   it's `unused` unless all are voided.

@@ -95,6 +95,10 @@ A ballot's rulings and remaining corrections apply together, and it's held as en
 conflict or don't fit. `grid` conflicts with a different `grid`, and with a `mark` or `erase` ruling.
 Its new marks count as added, and entered marks that it lacks are discarded as `reviewer_grid`.
 
+A `mark` or `erase` ruling that would be `applied` stops the run if its `candidate` is filled, and its
+`row` prints someone else in the ballot's layout, after corrections and rulings. Names are compared
+exactly. An empty or absent `candidate` isn't checked, nor is one in any other ruling or in a correction.
+
 In `held.csv`, clear a row's `row` and `rank` to give it any action but `mark` or `erase`. A leading
 `'` can stay, unless the cell could then mean two things, which stops the run. Have a spreadsheet
 open the columns as text, or it may save the identifier `007` as `7`.
@@ -153,6 +157,9 @@ rule out a panic or running out of memory.
 - A copy stands, is superseded, or is held or voided as a copy, just as "Copies" says above.
 - A correction is overruled just as the table of rulings says.
 - No change to the rulings on other identifiers changes what becomes of a ballot.
+- Results are saved only if each applied `mark` or `erase` ruling with a `candidate` names whoever its
+  row prints, if anyone, and could mean no other candidate. This is checked on every run, and the check
+  refuses nothing else. Looking up the name that a row prints is only tested.
 - Whatever the rulings, each entered ballot is received exactly once.
 
 **Each ballot, before any `--max-choices`**

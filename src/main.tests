@@ -955,3 +955,56 @@ test "a ruling on a box is applied just if it names whoever the final layout pri
     }
   })
 }
+
+test "candidate is checked only in a ruling that's applied to someone's box" with scenarios {
+  (ballots, rulings, status) = each(
+    ("p,1,web,?../.../...", "p,1,,,,,1,1,mark,,,RO", "mark,RO,applied"),
+    ("p,1,web,?../.../...", "p,1,,,,Nobody,,,invalid,,,RO", "invalid,RO,applied"),
+    ("p,1,web,?../.../...", "p,1,,,,Nobody,,,grid,,x../.../...,RO", "grid,RO,applied"),
+    ("p,1,web,?../.../...", "p,1,,,,Nobody,1,2,erase,,,RO", "erase,RO,unused"),
+    ("p,1,web,?../.../...\nq,1,A,x", "p,1,,,,Nobody,1,1,mark,,,RO", "mark,RO,unused"),
+    ("p,1,Z,?../.../...", "p,1,,,,Nobody,1,1,mark,,,RO", "mark,RO,applied"),
+    ("p,1,web,././././?", "p,1,,,,Nobody,5,1,mark,,,RO", "mark,RO,applied"),
+  )
+  with_tool(() => {
+    write_ballots("{ballots}\np,2,web,?../.../...")
+    write_file("corrections.csv", "ballot,action,row,rank,candidate\n2,mark,1,1,Dev Patel\n")
+    write_rulings(rulings)
+    _ = run_with_rulings("--corrections corrections.csv")
+    expect rows_of("out/private/decisions.csv")[1..]
+      == ["corrections.csv,2,2,mark,,applied", "rulings.csv,2,1,{status}"]
+  })
+}
+
+test "names are compared exactly, but held.csv's ' can stay if it means one candidate"
+    with scenarios {
+  (candidate, row, message) = each(
+    ("Ann", 1, ""),
+    ("ann", 1, `candidate is "ann", but row 1 prints "Ann"`),
+    ("'Ann", 1, `candidate is "'Ann", but row 1 prints "Ann"`),
+    ("=Bo", 2, ""),
+    ("'=Bo", 2, ""),
+    ("-Cy", 3, ""),
+    ("'-Cy", 3, `candidate could mean "'-Cy" or "-Cy"`),
+    ("'-Cy", 4, `candidate could mean "'-Cy" or "-Cy"`),
+    ("''-Cy", 4, ""),
+  )
+  with_tool(() => {
+    names = json.encode(["Ann", "=Bo", "-Cy", "'-Cy"].map(name => copy name))
+    write_file(
+      "contest.json",
+      """
+        \{"title": "Leader", "candidates": {names},
+         "layouts": \{"A": \{"ranks": 1, "rows": {names}}}}
+        """,
+    )
+    write_ballots("p,1,A,./././.")
+    write_rulings("p,1,,,,{candidate},{row},1,mark,,,RO")
+    outcome = run_with_rulings()
+    if message.is_empty() {
+      expect outcome.exit_code == 0
+    } else {
+      expect_stop(outcome, "rulings.csv: line 2: {message}")
+    }
+  })
+}

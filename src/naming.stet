@@ -1,6 +1,7 @@
 // The candidate that a ruling on a box names, who has to be the one that's printed beside it.
 import csv
 import ./contest { Contest }
+import ./input { bad_input }
 import ./rulings { Ruling }
 import ./settling { Decision }
 
@@ -12,4 +13,41 @@ pub spec fn changes_only_named_box(contest: Contest, ruling: Ruling, decision: D
   spec readings = [ruling.candidate, csv.unescape_formula(ruling.candidate)]
   readings.has(printed)
     and every name in contest.names { name == printed or not readings.has(name) }
+}
+
+// Says what's wrong with a ruling's `candidate`, if anything.
+fn mistake_in(contest: Contest, ruling: Ruling, decision: Decision) -> Text? {
+  claim (result is none) == changes_only_named_box(contest, ruling, decision)
+
+  if not decision.is_corrected or ruling.candidate.is_empty() { return none }
+  (:mark(box) | :erase(box)) = ruling.entry.change else return none
+
+  // If the layout is unknown or has no such row, the box is nobody's, and its ballot is held.
+  printed = try contest.printed_name(decision.layout, box.row)
+
+  // held.csv may have given the name a ' to stop it running as a formula.
+  (written, unescaped) = (ruling.candidate, csv.unescape_formula(ruling.candidate))
+  if printed != written and printed != unescaped {
+    return "candidate is \"{written}\", but row {box.row} prints \"{printed}\""
+  }
+
+  if contest.names.any(name => name != printed and (name == written or name == unescaped)) {
+    return "candidate could mean \"{written}\" or \"{unescaped}\""
+  }
+
+  none
+}
+
+// This needs the ballots to be settled, since any file may change a layout or hold a ballot.
+pub fn check(contest: Contest, rulings: [Ruling], decisions: [Decision]) {
+  claim succeeds == every ruling in rulings {
+    decisions.get(ruling.first_match) is some(decision)
+      and changes_only_named_box(contest, ruling, decision)
+  }
+
+  for ruling in rulings {
+    if mistake_in(contest, ruling, decisions[ruling.first_match]) is some(message) {
+      fail bad_input("{ruling.entry.file}: line {ruling.entry.line}: {message}")
+    }
+  }
 }
