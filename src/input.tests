@@ -60,3 +60,16 @@ test "a line break in any heading or cell is refused, on the line where its row 
     message: "line {2 * row + 2}: a cell has a line break, so a stray quote may be hiding rows",
   }
 }
+
+test "whatever is dropped around a cell is dropped around a heading, in either header" {
+  for code in 0..=0xffff {
+    symbol = Char.of(u32(code)) else continue
+    spaced = "\"{symbol}a{symbol}\""
+    if (ballots_in("ballot,action\n{spaced},") catch _ { continue }) != ["a"] { continue }
+
+    expect rows_in("{spaced},note\n1,") == [["1", ""]]
+    expect rows_in("a,note\nnote,{spaced}") fails BadInput {
+      message: "line 2: this is a second header",
+    }
+  }
+}

@@ -1008,3 +1008,17 @@ test "names are compared exactly, but held.csv's ' can stay if it means one cand
     }
   })
 }
+
+test "a no-break space hides neither a column nor a second header" with scenarios {
+  with_tool(() => {
+    write_ballots("p,1,web,x../.x./...")
+    write_file("rulings.csv", "ballot,batch\u{a0},action,by\n1,q,invalid,RO\n")
+    expect_stop(run_with_rulings(), `rulings.csv: line 2: this matches no ballot "1"`)
+
+    write_ballots("p,1,web,x../.../...\nballot\u{a0},batch,layout,grid\n1,q,web,x../.../...")
+    expect_stop(
+      run_command("contest.json ballots.csv --out out"),
+      "ballots.csv: line 3: this is a second header",
+    )
+  })
+}
