@@ -30,7 +30,8 @@ evidence. For a start, fill in a copy of `private/held.csv`, and pass it with `-
 | 101 | The summary couldn't be printed, or the program crashed. The results may be written. |
 
 ## Input
-The files are UTF-8. CSV files have one header, and any extra columns are ignored.
+The files are UTF-8. CSV files have one header, and any extra columns are ignored. Any space around a
+cell or a heading is dropped, including a no-break space, and in a second header too, which stops the run.
 
 Each row is one line. A heading or a cell with a line break (CR or LF) stops the run, even in an extra
 column, since it can't be told from rows that stray quotes have hidden. The message gives the line

@@ -13,7 +13,7 @@ pub fn mistake_at(line: Int, message: Str) -> BadInput { bad_input("line {line}:
 pub type Sheet { reader: csv.Reader, needed_columns: List<Text> }
 
 // The header of a file that was joined to another may still have its byte-order mark.
-fn column_name(heading: Str) -> Text { heading.trim_prefix("\u{feff}").trim().lower_ascii() }
+fn column_name(heading: Str) -> Text { unicode.trim(heading.trim_prefix("\u{feff}")).lower_ascii() }
 
 const line_breaks = ascii_set("\r\n")
 const line_break_message = "a cell has a line break, so a stray quote may be hiding rows"
