@@ -13,7 +13,7 @@ pub fn mistake_at(line: Int, message: Str) -> BadInput { bad_input("line {line}:
 pub type Sheet { reader: csv.Reader, needed_columns: List<Text> }
 
 // The header of a file that was joined to another may still have its byte-order mark.
-fn column_name(heading: Str) -> Text { unicode.trim(heading.trim_prefix("\u{feff}")).lower_ascii() }
+fn trim_heading(heading: Str) -> Str { unicode.trim(heading.trim_prefix("\u{feff}")) }
 
 const line_breaks = ascii_set("\r\n")
 const line_break_message = "a cell has a line break, so a stray quote may be hiding rows"
@@ -40,7 +40,10 @@ pub fn Sheet.open(text: Str, needed_columns: [Str]) -> Sheet {
   _ = read_row(edit header)
 
   var reader = csv.named_reader(text, ',') catch e { fail bad_input("{e}") }
-  reader.rename_columns(column_name) catch e { fail bad_input("{e}") }
+  reader.rename_columns(heading => trim_heading(heading).lower_ascii()) catch e {
+    fail bad_input("{e}")
+  }
+
   for column in needed_columns {
     if not reader.names.any(name => name == column) {
       fail bad_input("there's no \"{column}\" column")
@@ -56,7 +59,7 @@ pub fn Sheet.has_columns(self, columns: [Text]) -> Bool {
 
 // Says whether this row could be the header of a file with these columns.
 pub fn Sheet.is_at_header(self, columns: [Text]) -> Bool {
-  columns.all(column => @reader.row.any(cell => column_name(cell) == column))
+  columns.all(column => @reader.row.any(cell => trim_heading(cell).equals_no_case_ascii(column)))
 }
 
 // Passes over rows with nothing in them, which spreadsheets often leave at the end.

@@ -134,7 +134,7 @@ data Voiding { first_line: Int, copies: Int, rows: Int = 0 }
 
 pub fn Rulings.add_file(edit self, file: Str, text: Str, edit finder: Finder) {
   var sheet = Sheet.open(text, ["ballot", "action", "by"])
-  var voidings = Map<Ballot, Voiding>()
+  var voidings = Map<Int, Voiding>()  // by the position of the first copy
   while sheet.next() {
     if sheet.cell("action").is_empty() { continue }
     found = finder.match_row(sheet)
@@ -145,17 +145,18 @@ pub fn Rulings.add_file(edit self, file: Str, text: Str, edit finder: Finder) {
     entry = Entry { file, line: sheet.line(), ballot_id: ballot.id, change: ruling, by }
     @rows.push(Ruling { entry, first_match: found.first, candidate: sheet.cell("candidate") })
     if ruling is :invalid {
-      first = Voiding { first_line: entry.line, copies: found.count }
-      voidings.get_or_insert(ballot, first).rows += 1
+      started = Voiding { first_line: entry.line, copies: found.count }
+      voidings.get_or_insert(found.first, started).rows += 1
     }
   }
 
   // With fewer rows than copies, the officer may have meant to leave the voter one.
-  for ballot, voiding in voidings {
+  for at, voiding in voidings {
     if voiding.rows < voiding.copies {
+      id = finder.ballots[at].id
       fail mistake_at(
         voiding.first_line,
-        "\"{ballot.id}\" has {voiding.copies} copies that are alike, and invalid would void "
+        "\"{id}\" has {voiding.copies} copies that are alike, and invalid would void "
           + "them all. Give each an invalid row in this file, or rule count alone to keep one copy",
       )
     }
