@@ -1022,3 +1022,38 @@ test "a no-break space hides neither a column nor a second header" with scenario
     )
   })
 }
+
+test "input that comes close to each of these mistakes is still accepted" with scenarios {
+  with_tool(() => {
+    write_file(
+      "ballots.csv",
+      """
+        batch,ballot\u{a0},layout,grid,action
+        north,1,web,x../.../...,
+        north,1,web,x../.../...,
+        south,2,web,.../x../...,"torn, ""taped"\"\"
+        south,2,web,.../x../...,
+        east,3,A,?.../..../..../....,
+        west,4,web,?../.../...,
+        """,
+    )
+    write_file("corrections.csv", "ballot,action,layout\n3,layout,B\n")
+    write_rulings("""
+      north,1,web,x../.../...,duplicate_id,,,,invalid,,,RO
+      north,1,web,x../.../...,duplicate_id,,,,invalid,,,RO
+      south,2,web,.../x../...,duplicate_id,,,,count,,,RO
+      south,2,web,.../x../...,duplicate_id,,,,,,,
+      east,3,A,?.../..../..../....,unclear_mark,Chloé Martin,1,1,mark,,,RO
+      west,4,web,?../.../...,unclear_mark,,1,1,erase,,,RO
+      """)
+    outcome = run_with_rulings("--corrections corrections.csv")
+    expect outcome.exit_code == 0
+    expect outcome.stdout.lines()[1..] == [
+      "north               2         0      0        2     0",
+      "south               2         1      0        1     0",
+      "east                1         1      0        0     0",
+      "west                1         0      1        0     0",
+      "all batches         6         2      1        3     0",
+    ]
+  })
+}
