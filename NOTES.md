@@ -1,10 +1,9 @@
 # Notes
 
 ## Open questions about the spec
-- **How are the preferences that `--max-choices` cuts off accounted for?** The ticket names only the
-  rankings, but every mark has to be exported, discarded or held (rule 4). Taken as discarded, for the
-  new reason `max_choices`, so the reconciliation's marks, rules.csv, exceptions.csv and discards.csv
-  all show them. rules.csv has that last row only when the option is given, even if it cuts nothing.
+- **What if a ruling's `candidate` could mean two candidates?** With both `-Cy` and `'-Cy` standing,
+  the cell `'-Cy` is one's name, and is how held.csv writes the other's. Taken as stopping the run
+  (rule 16), like any other cell that could mean two things. `-Cy` and `''-Cy` each mean just one.
 
 ## Rules that must always hold
 1. Exported, blank, invalid and held ballots add up exactly to those received, in every batch, and
@@ -46,13 +45,14 @@
 - A correction or a ruling for an unknown ballot, or with a cell that its action doesn't use, stops
   the run. `hold` isn't a ruling, and `grid` and `count` aren't corrections.
 - No ruling overrules another, so `count` with `invalid` is a conflict. That copy still stands.
+- Too few `invalid` rows for copies that are alike stop the run even if there's a `count` for them too,
+  or another file has enough.
 - Two `grid` rulings that differ only by `x` and `X` agree. One that doesn't have its layout's shape
   is applied, and the ballot is then held as `wrong_shape`.
 - Voiding one copy doesn't make another stand, and a copy that's ruled `invalid` still counts as one
   of its preferred batch's copies.
 - A ruling's cell could mean two things if, with and without its `'`, it names two identifiers, or two
   batches, layouts or grids among the copies. The row's other cells aren't used to choose.
-  A `candidate` that's checked could mean two things if it names two of the contest's candidates.
 - A ruling's `candidate` isn't checked if its row prints nobody, because the layout is unknown or has
   no such row. That ballot is held anyway.
 - In decisions.csv, a reviewer's `hold` is `applied` when it's what holds the ballot.
@@ -74,7 +74,7 @@
 - Rankings are sorted by count, and then by the contest's list of candidates. The BLT file is for one
   seat, and has `'` for any `"` in a name.
 - The N of `--max-choices` is written in digits alone, so `02` is 2 and `+2` is refused. It can be of
-  any size.
+  any size. rules.csv has a row for `max_choices` only when the option is given, even if it cuts nothing.
 - The reports are written for spreadsheets: they start with a byte-order mark, and a cell that could
   run as a formula gets a leading `'`. The rankings have neither.
 - The result files can be read only by the user who ran the command. `--out` can't be `.` or a link.

@@ -30,8 +30,9 @@ evidence. For a start, fill in a copy of `private/held.csv`, and pass it with `-
 | 101 | The summary couldn't be printed, or the program crashed. The results may be written. |
 
 ## Input
-The files are UTF-8. CSV files have one header, and any extra columns are ignored. Any space around a
-cell or a heading is dropped, including a no-break space, and in a second header too, which stops the run.
+The files are UTF-8. CSV files have one header, and a second one stops the run. Extra columns are
+ignored, but two columns with one heading are refused even if they're extra. Any space that's dropped
+around a cell, such as a no-break space, is dropped around a heading too, in a first header or a second.
 
 Each row is one line. A heading or a cell with a line break (CR or LF) stops the run, even in an extra
 column, since it can't be told from rows that stray quotes have hidden. The message gives the line
@@ -41,7 +42,8 @@ where that row starts. Within a line, a quoted cell may have commas and doubled 
 and `grid`. A grid gives the printed rows from the top, separated by `/`, with one symbol for each
 rank: `x` for a mark, `.` for an empty box, and `?` for an unclear one. So `.x./.../x..` ranks the
 third printed candidate first, and the top one second. A file that has both an `action` and a `by`
-column holds rulings, so as a ballot file it stops the run, even with no rows. Either alone is ignored.
+column holds rulings, so as a ballot file it stops the run, even with no rows. Either column alone
+is ignored.
 
 **The contest** ([example](example/contest.json)) has a `title`, the `candidates`, those `withdrawn`,
 the `layouts` and the `rules`. A layout is one printing: its number of `ranks`, and its `rows` in order.
@@ -77,11 +79,11 @@ Each names a `ballot` and an `action`. They're applied before the rules.
 | `layout` | `layout` | Says which layout the ballot really has. |
 | `invalid`, `hold` | | Rules on the whole ballot. |
 
-**Rulings** ([example](example/rulings.csv)) are optional, and each file needs its own `--rulings`. Each
-names a `ballot` and an `action`, and says who it's `by`. A row with no action is passed over. The columns
-`batch`, `entered_layout` and `entered_grid`, where filled, say which copy is meant. A ruling that
-matches no ballot, or matches copies that differ in any of those three, stops the run. An empty cell
-fits any copy, so a copy entered with an empty layout or grid can't be named unless something else
+**Rulings** ([example](example/rulings.csv)) are optional, and each file needs its own `--rulings`. A
+ruling names a `ballot` and an `action`, and says who it's `by`. A row with no action is passed over. The
+columns `batch`, `entered_layout` and `entered_grid`, where filled, say which copy is meant. A ruling
+that matches no ballot, or matches copies that differ in any of those three, stops the run. An empty
+cell fits any copy, so a copy entered with an empty layout or grid can't be named unless something else
 tells it apart.
 
 | Action | Other columns | Effect | Corrections that it overrules |
@@ -120,7 +122,8 @@ open the columns as text, or it may save the identifier `007` as `7`.
 
 **The manifest** ([example](example/manifest.csv)) is optional, and says how many ballots each `batch`
 `received`. One file has to list every batch. Without it, the ballots received are the rows of the
-ballot files.
+ballot files. Only counts are compared, so a ballot that's typed twice can hide from the manifest one
+that was never entered.
 
 ## Output
 | File | Contents |
@@ -149,18 +152,18 @@ off count as discarded in the reports, for the reason `max_choices`.
 ### Proved
 These hold for any contest, and for the ballots, corrections and rulings as the program has read them.
 Reading the files, and finding the ballot that each correction or ruling names, are only tested. So
-the figures would still add up if a row were lost or made up there, and [REVIEWS.md](REVIEWS.md) has
-cases of both. The proofs end at the text of the rankings and the figures for the reports. They don't
-rule out a panic or running out of memory.
+the figures would still add up if a row were lost or made up there. The proofs end at the text of the
+rankings and the figures for the reports. They don't rule out a panic or running out of memory.
 
 **Copies and rulings**
 - At most one copy of an identifier is exported.
-- A copy stands, is superseded, or is held or voided as a copy, just as "Copies" says above.
+- A copy stands, is superseded, or is held or voided as a copy, just as "Copies" says above. The
+  refusal of too few `invalid` rows is only tested.
 - A correction is overruled just as the table of rulings says.
 - No change to the rulings on other identifiers changes what becomes of a ballot.
 - Results are saved only if each applied `mark` or `erase` ruling with a `candidate` names whoever its
   row prints, if anyone, and could mean no other candidate. This is checked on every run, and the check
-  refuses nothing else. Looking up the name that a row prints is only tested.
+  refuses nothing else. Reading that cell, and looking up the name that a row prints, are only tested.
 - Whatever the rulings, each entered ballot is received exactly once.
 
 **Each ballot, before any `--max-choices`**
@@ -225,6 +228,7 @@ overruled are left out.
   hands the figures to the reports.
 - That the order of the ballots, corrections and rulings changes no figure, nor which rankings are
   exported. Generated contests are run both ways round, and compared with a separate plain model.
+- That `invalid` never voids more copies than its file has rows for.
 - That each line of an accepted file is read as its own row, wherever its quotes are.
 - That neither a second header nor a file of rulings is taken for ballots.
 - That the rulebook means what this page says. The rules are compared with a separate plain model on
