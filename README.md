@@ -122,8 +122,7 @@ open the columns as text, or it may save the identifier `007` as `7`.
 
 **The manifest** ([example](example/manifest.csv)) is optional, and says how many ballots each `batch`
 `received`. One file has to list every batch. Without it, the ballots received are the rows of the
-ballot files. Only counts are compared, so a ballot that's typed twice can hide from the manifest one
-that was never entered.
+ballot files.
 
 ## Output
 | File | Contents |
@@ -147,6 +146,18 @@ group. `rankings.csv` has N choice columns, or one for each standing candidate i
 The limit counts preferences, and not printed ranks. It comes after the corrections, rulings and rules,
 which still read the whole ballot, so a fault far down still voids or holds it. The marks that it cuts
 off count as discarded in the reports, for the reason `max_choices`.
+
+## Limits
+- An `erase` ruling can't reject a mark that a reviewer added to an empty box, so use `grid`.
+- `invalid` conflicts with a different ruling from an earlier round, which has to be removed.
+- A `count` shows as `unused` if its copy is held as entered, even though it superseded the others.
+- A correction's `batch` is ignored, so a row that names the wrong batch still applies.
+- Spaces between boxes are unclear marks. So is a wrong symbol for the empty box, and that makes
+  `held.csv` huge, since each unclear box gets a row.
+- Only counts are compared with the manifest, so a ballot that's typed twice can hide one that was
+  never entered.
+- `reconciliation.csv` is accepted as a manifest, and `decisions.csv` as rulings, but neither should be
+  used so. The first doubles the number received, and the second turns corrections into rulings.
 
 ## What's proved, and what's tested
 ### Proved
