@@ -30,8 +30,46 @@ fn rows_of(path: Str) -> List<Text> {
   csv.rows(lines_of(path).join("\n"), ',').map(row => row.join(","))
 }
 
-fn refusal(exit_code: u8, message: Str) -> CommandResult {
-  CommandResult { exit_code, stderr: "ballot-grids: {message}\n" }
+fn write_small_contest(preferred: List<Text> = []) {
+  more: Text = if preferred.is_empty() {
+    ""
+  } else {
+    ", \"preferred_batches\": {json.encode(preferred)}"
+  }
+
+  write_file(
+    "contest.json",
+    """
+      \{"title": "Leader", "candidates": ["Ann", "Bo", "Cy"],
+       "layouts": \{"A": \{"ranks": 3, "rows": ["Ann", "Bo", "Cy"]},
+                    "B": \{"ranks": 2, "rows": ["Cy", "Bo", "Ann"]}},
+       "rules": \{"tie": "invalid", "skipped_rank": "skip", "repeated_name": "skip"{more}}}
+      """,
+  )
+}
+
+const ballot_header = "batch,ballot,layout,grid"
+
+const held_header =
+  "batch,ballot,entered_layout,entered_grid,reason,candidate,row,rank,action,layout,grid,by"
+
+fn write_ballots(rows: Str, file: Str = "ballots.csv") {
+  write_file(file, "{ballot_header}\n{rows}\n")
+}
+
+// Takes the rows of a held.csv that has been filled in.
+fn write_rulings(rows: Str, file: Str = "rulings.csv") {
+  write_file(file, "\u{feff}{held_header}\n{rows}\n")
+}
+
+fn run_with_rulings(options: Str = "") -> CommandResult {
+  run_command("contest.json ballots.csv {options} --rulings rulings.csv --out out")
+}
+
+// The run stopped with this message, and wrote no results.
+fn expect_refusal(outcome: CommandResult, message: Str) {
+  expect outcome == CommandResult { exit_code: 2, stderr: "ballot-grids: {message}\n" }
+  expect read_file("out/rankings.csv") is none
 }
 
 test "paper and online ballots are grouped together" with scenarios {
@@ -101,7 +139,7 @@ test "a contest with no rules exports only its clean ballots" with scenarios {
 
 test "a discarded mark is listed even if nothing says whose it was" with scenarios {
   with_tool(() => {
-    write_file("torn.csv", "batch,ballot,layout,grid\nb,1,Z,x\nb,2,web,./././x\n")
+    write_ballots("b,1,Z,x\nb,2,web,./././x", "torn.csv")
     write_file("void.csv", "ballot,action\n1,invalid\n2,invalid\n")
     _ = run_command("contest.json torn.csv --corrections void.csv --out out")
     expect lines_of("out/private/discards.csv")[1..]
@@ -140,7 +178,7 @@ test "only the private files name ballots, and they list every discarded mark" w
 
 test "an identifier can't run as a spreadsheet formula" with scenarios {
   with_tool(() => {
-    write_file("odd.csv", "batch,ballot,layout,grid\nweb,=1+1,web,.../.../...\n")
+    write_ballots("web,=1+1,web,.../.../...", "odd.csv")
     _ = run_command("contest.json odd.csv --out out")
     expect lines_of("out/private/exceptions.csv")[1].contains("'=1+1")
   })
@@ -149,14 +187,17 @@ test "an identifier can't run as a spreadsheet formula" with scenarios {
 test "corrections from several files are applied and accounted for" with scenarios {
   with_tool(() => {
     write_file("more.csv", "ballot,action,row,rank\nN-005,mark,1,1\n")
+    expect_refusal(
+      run_command("contest.json online.csv --corrections more.csv --out out"),
+      `more.csv: line 2: there's no ballot "N-005"`,
+    )
+
     _ = run_command(
       "contest.json paper.csv --corrections corrections.csv --corrections more.csv -o out"
     )
     expect lines_of("out/reconciliation.csv")[1..3]
       == ["north,6,6,0,0,0,0,14,1,12,3,0", "south,5,4,0,0,1,0,12,0,6,3,3"]
     expect lines_of("out/private/discards.csv").has("south,S-001,2,1,Ben Lindqvist,reviewer_erase")
-    expect run_command("contest.json online.csv --corrections more.csv --out other")
-      == refusal(2, `more.csv: line 2: there's no ballot "N-005"`)
   })
 }
 
@@ -181,8 +222,10 @@ test "ballots that the manifest doesn't cover stop the run" with scenarios {
   )
   with_tool(() => {
     write_file("manifest.csv", "batch,received\n{row}\n")
-    expect run_command("contest.json online.csv --manifest manifest.csv --out out")
-      == refusal(2, "manifest.csv: {message}")
+    expect_refusal(
+      run_command("contest.json online.csv --manifest manifest.csv --out out"),
+      "manifest.csv: {message}",
+    )
   })
 }
 
@@ -190,14 +233,16 @@ test "a second manifest doesn't quietly replace the first" with scenarios {
   with_tool(() => {
     write_file("boxes.csv", "batch,received\nnorth,6\nsouth,5\n")
     write_file("web.csv", "batch,received\nonline,3\n")
-    expect run_command("contest.json online.csv --manifest boxes.csv --manifest web.csv --out out")
-      == refusal(2, "--manifest was given twice (see --help)")
+    expect_refusal(
+      run_command("contest.json online.csv --manifest boxes.csv --manifest web.csv --out out"),
+      "--manifest was given twice (see --help)",
+    )
   })
 }
 
 test "a file with no ballots reconciles to zero" with scenarios {
   with_tool(() => {
-    write_file("none.csv", "batch,ballot,layout,grid\n")
+    write_file("none.csv", "{ballot_header}\n")
     expect run_command("contest.json none.csv --out out").exit_code == 0
     expect lines_of("out/reconciliation.csv")[1..] == ["all batches,0,0,0,0,0,0,0,0,0,0,0"]
     expect lines_of("out/rankings.csv").size == 1
@@ -206,12 +251,12 @@ test "a file with no ballots reconciles to zero" with scenarios {
 
 test "the rankings don't depend on the ballots' identifiers, batches or order" with scenarios {
   with_tool(() => {
-    var renamed = "batch,ballot,layout,grid\n"
+    var renamed = List<Text>()
     for at, ballot in reverse ballots.parse(paper) {
-      renamed.add("box {at % 3},{100 - at},{ballot.layout},{ballot.grid}\n")
+      renamed.push("box {at % 3},{100 - at},{ballot.layout},{ballot.grid}")
     }
 
-    write_file("renamed.csv", renamed)
+    write_ballots(renamed.join("\n"), "renamed.csv")
     _ = run_command("contest.json paper.csv --out a")
     _ = run_command("contest.json renamed.csv --out b")
     for name in ["rankings.csv", "rankings.blt"] {
@@ -222,11 +267,15 @@ test "the rankings don't depend on the ballots' identifiers, batches or order" w
 
 test "a bad input file is named, and nothing is written" with scenarios {
   with_tool(() => {
-    write_file("bad.csv", "batch,ballot,layout,grid\nnorth,,A,x\n")
-    expect run_command("contest.json paper.csv bad.csv --out out")
-      == refusal(2, "bad.csv: line 2: ballot is empty")
-    expect run_command("contest.json gone.csv --out out")
-      == refusal(2, "gone.csv: no such file or folder")
+    write_ballots("north,,A,x", "bad.csv")
+    expect_refusal(
+      run_command("contest.json paper.csv bad.csv --out out"),
+      "bad.csv: line 2: ballot is empty",
+    )
+    expect_refusal(
+      run_command("contest.json gone.csv --out out"),
+      "gone.csv: no such file or folder",
+    )
     expect run_command("contest.json --out out").exit_code == 2
     expect read_file("out/rankings.csv") is none
   })
@@ -236,14 +285,16 @@ const line_break_message = "a cell has a line break, so a stray quote may be hid
 
 test "ditto marks in a column of notes hide no ballot, correction or batch" with scenarios {
   (option, text) = each(
-    ("", "batch,ballot,layout,grid,note\nb,1,web,x../.../...,\"\nb,2,web,.../x../...,\"\n"),
+    ("", "{ballot_header},note\nb,1,web,x../.../...,\"\nb,2,web,.../x../...,\"\n"),
     ("--corrections", "ballot,action,row,rank,note\nW-91bc,erase,1,2,\"\nW-c204,erase,1,1,\"\n"),
     ("--manifest", "batch,received,note\nonline,3,\"\nlost,200,\"\n"),
   )
   with_tool(() => {
     write_file("ditto.csv", text)
-    expect run_command("contest.json online.csv {option} ditto.csv --out out")
-      == refusal(2, "ditto.csv: line 2: {line_break_message}")
+    expect_refusal(
+      run_command("contest.json online.csv {option} ditto.csv --out out"),
+      "ditto.csv: line 2: {line_break_message}",
+    )
   })
 }
 
@@ -251,8 +302,10 @@ test "the header of a file that was joined to another isn't a ballot" with scena
   second = each(online, "ballot,batch,layout,grid\nW-7f3a,online,web,x../.../...\n")
   with_tool(() => {
     write_file("joined.csv", paper + second)
-    expect run_command("contest.json joined.csv --out out")
-      == refusal(2, "joined.csv: line 13: this is a second header")
+    expect_refusal(
+      run_command("contest.json joined.csv --out out"),
+      "joined.csv: line 13: this is a second header",
+    )
   })
 }
 
@@ -260,8 +313,11 @@ test "earlier results are never replaced" with scenarios {
   with_tool(() => {
     expect run_command("contest.json online.csv --out out").exit_code == 0
     before = lines_of("out/rankings.csv")
-    expect run_command("contest.json paper.csv --out out")
-      == refusal(3, "can't save out: it already exists, so name a new folder")
+    expect run_command("contest.json paper.csv --out out") == CommandResult {
+      exit_code: 3,
+      stderr: "ballot-grids: can't save out: it already exists, so name a new folder\n",
+    }
+
     expect lines_of("out/rankings.csv") == before
   })
 }
@@ -280,42 +336,16 @@ test "two runs at once don't mix their results" with scenarios {
   )
 }
 
-fn write_small_contest(preferred: List<Text> = []) {
-  more: Text = if preferred.is_empty() {
-    ""
-  } else {
-    ", \"preferred_batches\": {json.encode(preferred)}"
-  }
-
-  write_file(
-    "contest.json",
-    """
-      \{"title": "Leader", "candidates": ["Ann", "Bo", "Cy"],
-       "layouts": \{"A": \{"ranks": 3, "rows": ["Ann", "Bo", "Cy"]},
-                    "B": \{"ranks": 2, "rows": ["Cy", "Bo", "Ann"]}},
-       "rules": \{"tie": "invalid", "skipped_rank": "skip", "repeated_name": "skip"{more}}}
-      """,
-  )
-}
-
-fn run_with_rulings(options: Str = "") -> CommandResult {
-  run_command("contest.json ballots.csv {options} --rulings rulings.csv --out out")
-}
-
 test "rulings settle disputes between reviewers" with scenarios {
   with_tool(() => {
     write_small_contest()
-    write_file(
-      "ballots.csv",
-      """
-        batch,ballot,layout,grid
-        one,N1,A,x../?../...
-        two,N2,A,x../x../...
-        three,N3,A,?../.../...
-        four,N4,A,x../.../...
-        five,N5,Z,x./.x/..
-        """,
-    )
+    write_ballots("""
+      one,N1,A,x../?../...
+      two,N2,A,x../x../...
+      three,N3,A,?../.../...
+      four,N4,A,x../.../...
+      five,N5,Z,x./.x/..
+      """)
     write_file(
       "corrections.csv",
       """
@@ -361,35 +391,27 @@ test "a ruling that nobody signed, or that could mean either copy, stops the run
   )
   with_tool(() => {
     write_small_contest()
-    write_file(
-      "ballots.csv",
-      """
-        batch,ballot,layout,grid
-        paper,M1,A,x../.../...
-        paper,M2,A,x../.../...
-        online,M1,B,x./../..
-        """,
-    )
+    write_ballots("""
+      paper,M1,A,x../.../...
+      paper,M2,A,x../.../...
+      online,M1,B,x./../..
+      """)
     write_file("rulings.csv", "ballot,action,by\n{row}\n")
-    expect run_with_rulings() == refusal(2, "rulings.csv: line 2: {message}")
+    expect_refusal(run_with_rulings(), "rulings.csv: line 2: {message}")
   })
 }
 
 test "a ruling replaces a grid, and the marks of both are accounted for" with scenarios {
   with_tool(() => {
     write_small_contest()
-    write_file(
-      "ballots.csv",
-      """
-        batch,ballot,layout,grid
-        one,G1,A,x../.x
-        two,G2,A,x../.../...
-        three,G3,A,x../.x
-        four,G4,A,?../...
-        five,G5,A,x.
-        six,G6,A,x..
-        """,
-    )
+    write_ballots("""
+      one,G1,A,x../.x
+      two,G2,A,x../.../...
+      three,G3,A,x../.x
+      four,G4,A,?../...
+      five,G5,A,x.
+      six,G6,A,x..
+      """)
     write_file(
       "corrections.csv",
       """
@@ -433,18 +455,14 @@ test "a ruling replaces a grid, and the marks of both are accounted for" with sc
 test "a ruling says which copy of a double vote counts" with scenarios {
   with_tool(() => {
     write_small_contest()
-    write_file(
-      "ballots.csv",
-      """
-        batch,ballot,layout,grid
-        paper,M1,A,x../.x./...
-        paper,M2,A,x../.../...
-        paper,M3,A,x../.../...
-        online,M1,B,x./.x/..
-        online,M4,B,../../..
-        online,M4,B,x./../..
-        """,
-    )
+    write_ballots("""
+      paper,M1,A,x../.x./...
+      paper,M2,A,x../.../...
+      paper,M3,A,x../.../...
+      online,M1,B,x./.x/..
+      online,M4,B,../../..
+      online,M4,B,x./../..
+      """)
     write_file(
       "rulings.csv",
       """
@@ -474,22 +492,18 @@ test "a ruling says which copy of a double vote counts" with scenarios {
 test "with no count, a lone copy in the earliest preferred batch stands" with scenarios {
   with_tool(() => {
     write_small_contest(["online", "post"])
-    write_file(
-      "ballots.csv",
-      """
-        batch,ballot,layout,grid
-        hall,M1,A,x../.../...
-        hall,M2,A,x../.../...
-        hall,M4,A,x../.../...
-        post,M1,A,.x./x../...
-        post,M3,A,x../.../...
-        post,M4,A,.../x../...
-        online,M1,B,../../..
-        online,M2,B,x./../..
-        online,M3,B,x./../..
-        online,M3,B,../x./..
-        """,
-    )
+    write_ballots("""
+      hall,M1,A,x../.../...
+      hall,M2,A,x../.../...
+      hall,M4,A,x../.../...
+      post,M1,A,.x./x../...
+      post,M3,A,x../.../...
+      post,M4,A,.../x../...
+      online,M1,B,../../..
+      online,M2,B,x./../..
+      online,M3,B,x./../..
+      online,M3,B,../x./..
+      """)
     write_file(
       "rulings.csv",
       """
@@ -511,20 +525,16 @@ test "with no count, a lone copy in the earliest preferred batch stands" with sc
 test "a preferred copy is held for its corrections, and others can be voided" with scenarios {
   with_tool(() => {
     write_small_contest(["online"])
-    write_file(
-      "ballots.csv",
-      """
-        batch,ballot,layout,grid
-        hall,M1,A,x../.?./...
-        hall,M2,A,x../.../...
-        online,M1,B,x./../..
-        online,M2,B,x./.?/..
-        north,M3,A,x../.../...
-        south,M3,A,x../.../...
-        east,M4,A,x../.../...
-        east,M4,A,.../x../...
-        """,
-    )
+    write_ballots("""
+      hall,M1,A,x../.?./...
+      hall,M2,A,x../.../...
+      online,M1,B,x./../..
+      online,M2,B,x./.?/..
+      north,M3,A,x../.../...
+      south,M3,A,x../.../...
+      east,M4,A,x../.../...
+      east,M4,A,.../x../...
+      """)
     write_file(
       "corrections.csv",
       """
@@ -559,10 +569,12 @@ test "a preferred copy is held for its corrections, and others can be voided" wi
 test "a preferred batch has to be named by a ballot or the manifest" with scenarios {
   with_tool(() => {
     write_small_contest(["hall", "post"])
-    write_file("ballots.csv", "batch,ballot,layout,grid\nhall,M1,A,x../.../...\n")
+    write_ballots("hall,M1,A,x../.../...")
     write_file("manifest.csv", "batch,received\nhall,1\npost,0\n")
-    expect run_command("contest.json ballots.csv --out out")
-      == refusal(2, `contest.json: preferred_batches has "post", which isn't a batch`)
+    expect_refusal(
+      run_command("contest.json ballots.csv --out out"),
+      `contest.json: preferred_batches has "post", which isn't a batch`,
+    )
     expect run_command("contest.json ballots.csv --manifest manifest.csv --out out").exit_code == 0
   })
 }
@@ -570,27 +582,19 @@ test "a preferred batch has to be named by a ballot or the manifest" with scenar
 test "held.csv, filled in, works as a rulings file, and then lists what's left" with scenarios {
   with_tool(() => {
     write_small_contest()
-    write_file(
-      "ballots.csv",
-      """
-        batch,ballot,layout,grid
-        paper,D1,A,x../.../...
-        paper,D1,A,x../.../...
-        paper,U1,A,?../.?./...
-        online,-7f,B,x./.?/..
-        """,
-    )
-    write_file(
-      "rulings.csv",
-      """
-        \u{feff}batch,ballot,entered_layout,entered_grid,reason,candidate,row,rank,action,layout,grid,by
-        paper,D1,A,x../.../...,duplicate_id,,,,count,,,RO
-        paper,D1,A,x../.../...,duplicate_id,,,,,,,
-        paper,U1,A,?../.?./...,unclear_mark,Ann,1,1,mark,,,RO
-        paper,U1,A,?../.?./...,unclear_mark,Bo,2,2,,,,
-        online,'-7f,B,x./.?/..,unclear_mark,Bo,2,2,erase,,,RO
-        """,
-    )
+    write_ballots("""
+      paper,D1,A,x../.../...
+      paper,D1,A,x../.../...
+      paper,U1,A,?../.?./...
+      online,-7f,B,x./.?/..
+      """)
+    write_rulings("""
+      paper,D1,A,x../.../...,duplicate_id,,,,count,,,RO
+      paper,D1,A,x../.../...,duplicate_id,,,,,,,
+      paper,U1,A,?../.?./...,unclear_mark,Ann,1,1,mark,,,RO
+      paper,U1,A,?../.?./...,unclear_mark,Bo,2,2,,,,
+      online,'-7f,B,x./.?/..,unclear_mark,Bo,2,2,erase,,,RO
+      """)
     outcome = run_with_rulings()
     expect outcome.exit_code == 1
     expect outcome.stdout.lines()[1..] == [
@@ -603,7 +607,7 @@ test "held.csv, filled in, works as a rulings file, and then lists what's left" 
 
     _ = run_command("contest.json ballots.csv --out before")
     expect rows_of("before/private/held.csv") == [
-      "batch,ballot,entered_layout,entered_grid,reason,candidate,row,rank,action,layout,grid,by",
+      held_header,
       "paper,D1,A,x../.../...,duplicate_id,,,,,,,",
       "paper,D1,A,x../.../...,duplicate_id,,,,,,,",
       "paper,U1,A,?../.?./...,unclear_mark,Ann,1,1,,,,",
@@ -617,10 +621,7 @@ test "held.csv gives what was entered, but the reason and candidate after correc
     with scenarios {
   with_tool(() => {
     write_small_contest()
-    write_file(
-      "ballots.csv",
-      "batch,ballot,layout,grid\nb,1,Z,?./../..\nb,2,A,?\nb,3,A,?../.../...\n",
-    )
+    write_ballots("b,1,Z,?./../..\nb,2,A,?\nb,3,A,?../.../...")
     write_file("corrections.csv", "ballot,action,layout\n1,layout,B\n3,hold,\n")
     _ = run_command("contest.json ballots.csv --corrections corrections.csv --out out")
     expect rows_of("out/private/held.csv")[1..] == [
@@ -635,10 +636,7 @@ test "decisions.csv says what became of every correction and ruling" with scenar
   with_tool(() => {
     write_small_contest()
     named = "a,1 a,2 a,3 b,3 a,4 b,4 a,5 a,5".words()
-    write_file(
-      "ballots.csv",
-      "batch,ballot,layout,grid\n" + named.map(start => "{start},A,x../.../...\n").join(""),
-    )
+    write_ballots(named.map(start => "{start},A,x../.../...").join("\n"))
     write_file(
       "corrections.csv",
       """
@@ -689,7 +687,7 @@ test "decisions.csv says what became of every correction and ruling" with scenar
 }
 
 // Dee has withdrawn.
-fn write_four_way_contest(rows: Str, tie: Str = "invalid") {
+fn write_four_way_contest(tie: Str = "invalid") {
   write_file(
     "contest.json",
     """
@@ -699,7 +697,6 @@ fn write_four_way_contest(rows: Str, tie: Str = "invalid") {
                   "withdrawal": "skip"}}
       """,
   )
-  write_file("ballots.csv", "batch,ballot,layout,grid\n{rows}\n")
 }
 
 fn run_with_limit(limit: Str) -> CommandResult {
@@ -708,7 +705,8 @@ fn run_with_limit(limit: Str) -> CommandResult {
 
 test "rankings that become the same form one group, sorted by its new count" with scenarios {
   with_tool(() => {
-    write_four_way_contest("""
+    write_four_way_contest()
+    write_ballots("""
       b,1,A,x.../..../..../....
       b,2,A,x.../..../..../....
       b,3,A,.x../..x./x.../....
@@ -726,7 +724,8 @@ test "rankings that become the same form one group, sorted by its new count" wit
 
 test "every report accounts for the marks that the limit cuts off" with scenarios {
   with_tool(() => {
-    write_four_way_contest("b,1,A,...x/..x./.x../x...\nb,2,A,..../.x../x.../....")
+    write_four_way_contest()
+    write_ballots("b,1,A,...x/..x./.x../x...\nb,2,A,..../.x../x.../....")
     expect run_with_limit("2").exit_code == 0
     expect lines_of("out/rankings.csv")[1..] == ["2,Cy,Bo"]
     expect lines_of("out/reconciliation.csv").last() == "all batches,2,2,0,0,0,0,6,0,4,2,0"
@@ -740,7 +739,8 @@ test "every report accounts for the marks that the limit cuts off" with scenario
 
 test "rankings within the limit are whole, and are padded to its columns" with scenarios {
   with_tool(() => {
-    write_four_way_contest("""
+    write_four_way_contest()
+    write_ballots("""
       paper,M1,A,x.../.x../..../....
       paper,M2,A,..../..../..../....
       online,M3,A,..../..../x.../....
@@ -759,7 +759,8 @@ test "rankings within the limit are whole, and are padded to its columns" with s
 
 test "the limit counts preferences, and not printed ranks" with scenarios {
   with_tool(() => {
-    write_four_way_contest("""
+    write_four_way_contest()
+    write_ballots("""
       paper,M1,A,..../.x../..../x...
       paper,M2,A,..../..../...x/....
       paper,M3,A,xx../..../..../....
@@ -777,7 +778,8 @@ test "the limit counts preferences, and not printed ranks" with scenarios {
 
 test "a fault below the limit still voids or holds its ballot" with scenarios {
   with_tool(() => {
-    write_four_way_contest("""
+    write_four_way_contest()
+    write_ballots("""
       paper,M1,A,x.../..x./..x./....
       paper,M2,A,x.../.x../...?/....
       online,M3,A,x.../..../..../....
@@ -794,10 +796,8 @@ test "a fault below the limit still voids or holds its ballot" with scenarios {
 
 test "a ballot is still held if the rules' order matters only below the limit" with scenarios {
   with_tool(() => {
-    write_four_way_contest(
-      "paper,M1,A,x.../.x../..../.x..\npaper,M2,A,x.../.x../.x../....",
-      tie: "stop",
-    )
+    write_four_way_contest(tie: "stop")
+    write_ballots("paper,M1,A,x.../.x../..../.x..\npaper,M2,A,x.../.x../.x../....")
     outcome = run_with_limit("1")
     expect outcome.exit_code == 1
     expect outcome.stdout.lines()[1..] == [
@@ -809,7 +809,8 @@ test "a ballot is still held if the rules' order matters only below the limit" w
 
 test "a limit above the candidates who are standing adds no column, however large" with scenarios {
   with_tool(() => {
-    write_four_way_contest("paper,M1,A,x.../.x../..x./...x\nonline,M2,A,..x./.x../x.../....")
+    write_four_way_contest()
+    write_ballots("paper,M1,A,x.../.x../..x./...x\nonline,M2,A,..x./.x../x.../....")
     outcome = run_with_limit(each("4", "99", "99999999999999999999999"))
     expect outcome.exit_code == 0
     expect outcome.stdout.lines()[1..] == [
@@ -824,30 +825,20 @@ test "a limit above the candidates who are standing adds no column, however larg
 
 test "a limit that isn't a whole number from 1, or a second one, is refused" with scenarios {
   with_tool(() => {
-    write_four_way_contest("paper,M1,A,x.../.x../..../....")
+    write_four_way_contest()
+    write_ballots("paper,M1,A,x.../.x../..../....")
     for limit in ["0", "2.5", "-1", "+2", "1e3", "two"] {
-      expect run_with_limit(limit)
-        == refusal(2, "--max-choices must be a whole number from 1 (see --help)")
+      expect_refusal(
+        run_with_limit(limit),
+        "--max-choices must be a whole number from 1 (see --help)",
+      )
     }
 
-    expect run_with_limit("2 --max-choices 3")
-      == refusal(2, "--max-choices was given twice (see --help)")
-    expect read_file("out/rankings.csv") is none
+    expect_refusal(
+      run_with_limit("2 --max-choices 3"),
+      "--max-choices was given twice (see --help)",
+    )
   })
-}
-
-const held_header = "\u{feff}batch,ballot,entered_layout,entered_grid,reason,candidate,row,rank,action,layout,grid,by\n"
-
-fn write_ballots(rows: Str) {
-  write_file("ballots.csv", "batch,ballot,layout,grid\n{rows}\n")
-}
-
-// Takes the rows of a held.csv that has been filled in.
-fn write_rulings(rows: Str, file: Str = "rulings.csv") { write_file(file, "{held_header}{rows}\n") }
-
-fn expect_stop(outcome: CommandResult, message: Str) {
-  expect outcome == refusal(2, message)
-  expect read_file("out/rankings.csv") is none
 }
 
 test "voiding just one of two copies that are alike stops the run" with scenarios {
@@ -857,7 +848,7 @@ test "voiding just one of two copies that are alike stops the run" with scenario
       p,1,web,x../.../...,duplicate_id,,,,{each(",,,", "count,,,RO")}
       p,1,web,x../.../...,duplicate_id,,,,invalid,,,RO
       """)
-    expect_stop(
+    expect_refusal(
       run_with_rulings(),
       `rulings.csv: line 3: "1" has 2 copies that are alike, and invalid would void them all. `
         + "Give each an invalid row in this file, or rule count alone to keep one copy",
@@ -870,13 +861,13 @@ test "a stray quote in the header hides no ballot" with scenarios {
     write_file(
       "ballots.csv",
       """
-        batch,ballot,layout,grid,"note
+        {ballot_header},"note
         p,1,web,x../.../...,torn
         p,2,web,x../.../...,"
         p,3,web,.../x../...,
         """,
     )
-    expect_stop(
+    expect_refusal(
       run_command("contest.json ballots.csv --out out"),
       "ballots.csv: line 1: {line_break_message}",
     )
@@ -891,7 +882,7 @@ test "a stray quote in a short row hides no correction or ruling" with scenarios
   with_tool(() => {
     write_ballots("p,1,web,x../.../...\np,2,web,.../x../...")
     write_file("ditto.csv", text)
-    expect_stop(
+    expect_refusal(
       run_command("contest.json ballots.csv {option} ditto.csv --out out"),
       "ditto.csv: line 2: {line_break_message}",
     )
@@ -903,7 +894,7 @@ test "a second file after --rulings isn't taken for ballots" with scenarios {
     write_ballots("p,1,web,x../.x./...\np,1,web,.../x../...")
     write_rulings("p,1,web,x../.x./...,duplicate_id,,,,count,,,RO", "held1.csv")
     write_rulings("p,1,web,x../.x./...,duplicate_id,,2,2,erase,,,RO", "held2.csv")
-    expect_stop(
+    expect_refusal(
       run_command("contest.json ballots.csv --rulings held1.csv held2.csv --out out"),
       "held2.csv: line 1: these are rulings, and each file of rulings needs its own --rulings",
     )
@@ -917,7 +908,7 @@ test "a ruling for one candidate doesn't mark another's box" with scenarios {
   with_tool(() => {
     write_ballots("p,1,web,?../.../...")
     write_rulings("p,1,web,?../.../...,unclear_mark,Chloé Martin,1,1,mark,,,RO")
-    expect_stop(
+    expect_refusal(
       run_with_rulings(),
       `rulings.csv: line 2: candidate is "Chloé Martin", but row 1 prints "Ben Lindqvist"`,
     )
@@ -948,7 +939,7 @@ test "a ruling on a box is applied just if it names whoever the final layout pri
     if candidate == printed {
       expect rows_of("out/private/decisions.csv").has("rulings.csv,2,1,{action},RO,applied")
     } else {
-      expect_stop(
+      expect_refusal(
         outcome,
         "rulings.csv: line 2: candidate is \"{candidate}\", but row {row} prints \"{printed}\"",
       )
@@ -1004,7 +995,7 @@ test "names are compared exactly, but held.csv's ' can stay if it means one cand
     if message.is_empty() {
       expect outcome.exit_code == 0
     } else {
-      expect_stop(outcome, "rulings.csv: line 2: {message}")
+      expect_refusal(outcome, "rulings.csv: line 2: {message}")
     }
   })
 }
@@ -1013,17 +1004,18 @@ test "a no-break space hides neither a column nor a second header" with scenario
   with_tool(() => {
     write_ballots("p,1,web,x../.x./...")
     write_file("rulings.csv", "ballot,batch\u{a0},action,by\n1,q,invalid,RO\n")
-    expect_stop(run_with_rulings(), `rulings.csv: line 2: this matches no ballot "1"`)
+    expect_refusal(run_with_rulings(), `rulings.csv: line 2: this matches no ballot "1"`)
 
     write_ballots("p,1,web,x../.../...\nballot\u{a0},batch,layout,grid\n1,q,web,x../.../...")
-    expect_stop(
+    expect_refusal(
       run_command("contest.json ballots.csv --out out"),
       "ballots.csv: line 3: this is a second header",
     )
   })
 }
 
-test "input that comes close to each of these mistakes is still accepted" with scenarios {
+test "alike copies, a quoted note and a spaced heading are accepted with sound rulings"
+    with scenarios {
   with_tool(() => {
     write_file(
       "ballots.csv",
