@@ -132,6 +132,17 @@ test "a preferred batch has to be named by a ballot or the manifest" with scenar
   })
 }
 
+test "a misspelled preferred batch doesn't let the next one's copy stand" with scenarios {
+  with_tool(() => {
+    write_small_contest(["onlin", "post"])
+    write_ballots("online,1,A,x../.../...\npost,1,A,.../x../...")
+    expect_refusal(
+      run_command("contest.json ballots.csv --out out"),
+      `contest.json: preferred_batches has "onlin", which isn't a batch`,
+    )
+  })
+}
+
 test "voiding just one of two copies that are alike stops the run" with scenarios {
   with_tool(() => {
     write_ballots("p,1,web,x../.../...\np,1,web,x../.../...")

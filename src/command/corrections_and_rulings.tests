@@ -191,3 +191,40 @@ test "decisions.csv says what became of every correction and ruling" with scenar
     ]
   })
 }
+
+test "the README's limits on erase, later rulings, batches and spaces are as it says"
+    with scenarios {
+  with_tool(() => {
+    write_ballots("""
+      erase,1,web,x../.../...
+      grid,2,web,x../.../...
+      later,3,web,?../.../...
+      batch,4,web,x../.../...
+      spaces,5,web,x . ./. x ./. . .
+      """)
+    write_file(
+      "corrections.csv",
+      "batch,ballot,action,row,rank\n,1,mark,2,2\n,2,mark,2,2\nelsewhere,4,invalid,,\n",
+    )
+    write_file(
+      "first.csv",
+      """
+        ballot,action,row,rank,grid,by
+        1,erase,2,2,,RO
+        2,grid,,,x../.../...,RO
+        3,mark,1,1,,RO
+        """,
+    )
+    write_file("rulings.csv", "ballot,action,by\n3,invalid,RO\n")
+    outcome = run_with_rulings("--corrections corrections.csv --rulings first.csv")
+    expect outcome.exit_code == 1
+    expect outcome.stdout.lines().last() == "all batches         5         1      0        1     3"
+    expect rows_of("out/private/exceptions.csv")[1..] == [
+      "erase,1,held,correction_misfit ruling",
+      "grid,2,exported,reviewer_grid ruling",
+      "later,3,held,corrections_conflict ruling",
+      "batch,4,invalid,reviewer_invalid",
+      "spaces,5,held,wrong_shape",
+    ]
+  })
+}

@@ -110,3 +110,13 @@ test "a second file after --rulings isn't taken for ballots" with scenarios {
     expect lines_of("out/rankings.csv")[1..] == ["1,Ben Lindqvist,,"]
   })
 }
+
+test "rulings that were joined below ballots aren't taken for ballots" with scenarios {
+  with_tool(() => {
+    write_ballots("p,1,web,x../.../...\nballot,action,batch,by\n1,invalid,p,RO")
+    expect_refusal(
+      run_command("contest.json ballots.csv --out out"),
+      "ballots.csv: line 3: these are rulings, and each file of rulings needs its own --rulings",
+    )
+  })
+}
