@@ -8,7 +8,7 @@ import ./contest
 import ./corrections { Corrections }
 import ./input { BadInput, bad_input }
 import ./manifest
-import ./naming
+import ./candidate_column
 import ./reconciliation
 import ./reports
 import ./results
@@ -89,7 +89,7 @@ fn run(options: Options) -> u8 {
   reviewed = read_corrections(options.corrections, entered)
   ruled = read_rulings(options.rulings, entered)
   decisions = settling.settle_all(election, entered, reviewed, ruled, options.max_choices)
-  naming.check(election, ruled.rows, decisions)
+  candidate_column.check(election, ruled.rows, decisions)
   var counts = reconciliation.reconcile(decisions)
   if options.manifest is some(file) {
     counts = read_input(file, text => reconciliation.with_manifest(counts, manifest.parse(text)))

@@ -226,7 +226,12 @@ spec fn depends_on_order(marks: [Mark], withdrawn_rows: [Int], rules: Rules) -> 
 }
 
 // If the contest gives its rules no order, they settle a ballot only when every order agrees.
-pub spec fn is_ruling(found: Verdict, marks: [Mark], withdrawn_rows: [Int], rules: Rules) -> Bool {
+pub spec fn follows_rules(
+  found: Verdict,
+  marks: [Mark],
+  withdrawn_rows: [Int],
+  rules: Rules,
+) -> Bool {
   opaque
 
   if depends_on_order(marks, withdrawn_rows, rules) {
@@ -240,7 +245,7 @@ pub fn apply_rules(marks: [Mark], withdrawn_rows: [Int], rules: Rules) -> Verdic
   proved require rulebook.are_boxes(marks)
   claim is_faithful(result, marks, withdrawn_rows)
   claim every discard in result.discards { rules.allows_discard(discard.reason) }
-  claim is_ruling(result, marks, withdrawn_rows, rules)
+  claim follows_rules(result, marks, withdrawn_rows, rules)
 
   first_order = rules.order else every_order[0]
   first = read_in_order(marks, withdrawn_rows, rules, first_order)
@@ -267,10 +272,10 @@ pub fn apply_rules(marks: [Mark], withdrawn_rows: [Int], rules: Rules) -> Verdic
   first
 }
 
-pub proof fn rulings_are_fair(paper: Paper, found: Verdict) {
-  require is_ruling(found, paper.marks, paper.withdrawn_rows, paper.rules)
+pub proof fn rules_are_fair(paper: Paper, found: Verdict) {
+  require follows_rules(found, paper.marks, paper.withdrawn_rows, paper.rules)
   claim paper.is_fair(found)
   claim every discard in found.discards { paper.justifies(discard) }
 
-  ruling_keeps_promises(paper, found)
+  verdict_keeps_promises(paper, found)
 }

@@ -4,7 +4,7 @@ import system
 import ./choices { MaxChoices }
 import ./contest { Candidate, Contest }
 import ./corrections { Corrections }
-import ./naming
+import ./candidate_column
 import ./rankings { Group }
 import ./reconciliation { Reconciliation }
 import ./reports
@@ -61,7 +61,7 @@ pub fn save(
   // No ruling that's applied names one candidate and changes another's box.
   proved require every ruling in ruled.rows {
     decisions.get(ruling.first_match) is some(decision)
-      and naming.changes_only_named_box(contest, ruling, decision)
+      and candidate_column.changes_only_named_box(contest, ruling, decision)
   }
 
   claim before add_text(_, name, text) {

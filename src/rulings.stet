@@ -58,9 +58,9 @@ pub fn in_force(reviews: [Correction], ruled: [Correction]) -> List<Correction> 
 
 const actions: [Str] = ["mark", "erase", "layout", "invalid", "grid", "count"]
 const detail_columns: [Str] = ["row", "rank", "layout", "grid"]
-const naming_columns: [Str] = ["ballot", "batch", "entered_layout", "entered_grid"]
+const matching_columns: [Str] = ["ballot", "batch", "entered_layout", "entered_grid"]
 
-// A cell for each of the naming columns. An empty one fits any ballot.
+// A cell for each of the matching columns. An empty one fits any ballot.
 type Description = [Text; 4]
 
 fn describe(ballot: Ballot, is_filled: [Bool]) -> Description {
@@ -100,7 +100,7 @@ fn Finder.find(edit self, wanted: Description) -> Matches? {
 // A cell from held.csv may have been given a ' to stop it running as a formula. Any cell but the
 // identifier is looked for among the copies of `id`.
 fn Finder.meaning(edit self, sheet: Sheet, column: Int, id: Str = "") -> Text {
-  cell = sheet.cell(naming_columns[column])
+  cell = sheet.cell(matching_columns[column])
   unescaped = csv.unescape_formula(cell)
   if unescaped == cell { return unescaped }
 
@@ -109,7 +109,7 @@ fn Finder.meaning(edit self, sheet: Sheet, column: Int, id: Str = "") -> Text {
   if @find(wanted) is none { return cell }
   wanted[column] = cell
   if @find(wanted) is none { return unescaped }
-  fail sheet.mistake("{naming_columns[column]} could mean \"{cell}\" or \"{unescaped}\"")
+  fail sheet.mistake("{matching_columns[column]} could mean \"{cell}\" or \"{unescaped}\"")
 }
 
 // The ballots that the sheet's row matches have to be alike.

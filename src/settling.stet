@@ -19,7 +19,7 @@ pub type Decision {
   pub readonly ranking: List<Candidate>,  // empty unless the ballot is exported
   pub readonly unclear: List<Mark> = [],  // empty unless the ballot is held for these boxes
   pub readonly overruled: List<Correction> = [],
-  pub readonly is_corrected: Bool,  // its rulings and other corrections, if any, were applied
+  pub readonly is_set_aside: Bool,  // superseded or held as entered, with nothing applied to it
 }
   claim @marks_entered + @marks_added
     == @verdict.ranked.size + @verdict.discards.size + @verdict.held.size
@@ -47,7 +47,7 @@ fn judge(contest: Contest, layout_name: Str, grid: Grid) -> Verdict {
   claim every mark: Mark { result.times_listed(mark) == Int(grid.has_mark(mark)) }
   claim if is_readable(contest, layout_name, grid) {
     withdrawn_rows = contest.withdrawn_rows(contest.layouts[layout_name])
-    reading.is_ruling(result, grid.marks(), withdrawn_rows, contest.rules)
+    reading.follows_rules(result, grid.marks(), withdrawn_rows, contest.rules)
   } else {
     result.outcome is :held and result.discards.size == 0
   }
@@ -82,7 +82,7 @@ fn admit(standing: Standing, reviews: [Correction], ruled: [Correction]) -> Admi
   }
 }
 
-fn leave_as_entered(ballot: Ballot, marks: [Mark], reason: Reason) -> Decision {
+fn set_aside(ballot: Ballot, marks: [Mark], reason: Reason) -> Decision {
   Decision {
     ballot,
     layout: ballot.layout,
@@ -94,7 +94,7 @@ fn leave_as_entered(ballot: Ballot, marks: [Mark], reason: Reason) -> Decision {
       verdict.hold(marks, reason)
     },
     ranking: [],
-    is_corrected: false,
+    is_set_aside: true,
   }
 }
 
@@ -132,33 +132,34 @@ fn settle(
 
   // A superseded copy is invalid. One that the rulings don't settle is held, and so is a ballot
   // whose corrections and rulings can't be applied.
-  spec is_corrected =
+  spec is_taken_up =
     admission is :admitted and corrections.can_apply(Grid.parse(ballot.grid), changes)
   claim if admission is :superseded {
     result.verdict.outcome is :invalid
   } else {
-    is_corrected or result.verdict.outcome is :held
+    is_taken_up or result.verdict.outcome is :held
   }
 
   // The only other marks are those that reviewers added, and each of them is listed once too.
   claim every mark: Mark {
     if not Grid.parse(ballot.grid).has_mark(mark) {
-      result.verdict.times_listed(mark) == Int(is_corrected and corrections.is_given(mark, changes))
+      result.verdict.times_listed(mark) == Int(is_taken_up and corrections.is_given(mark, changes))
     }
   }
 
   // A reviewer can void any ballot. Otherwise one that can't be read is held.
   spec final_grid = corrections.corrected_grid(Grid.parse(ballot.grid), changes)
-  spec is_voided = is_corrected and changes.has(:invalid)
-  spec is_ruled = is_corrected and not is_voided and is_readable(contest, result.layout, final_grid)
-  claim if is_corrected {
+  spec is_voided = is_taken_up and changes.has(:invalid)
+  spec reaches_rules =
+    is_taken_up and not is_voided and is_readable(contest, result.layout, final_grid)
+  claim if is_taken_up {
     result.layout == corrections.corrected_layout(ballot.layout, changes)
   }
 
   claim if is_voided or admission is :superseded {
     result.verdict.outcome is :invalid
   } else {
-    is_ruled or result.verdict.outcome is :held
+    reaches_rules or result.verdict.outcome is :held
   }
 
   // The contest's rules decide the rest.
@@ -168,21 +169,21 @@ fn settle(
     rules: contest.rules,
   }
 
-  claim if is_ruled {
-    paper.is_fair(result.verdict) and any ruling: Verdict {
-      reading.is_ruling(ruling, paper.marks, paper.withdrawn_rows, paper.rules)
-        and ruling.outcome == result.verdict.outcome
-        and ruling.ranked == result.verdict.ranked
-        and ruling.held == result.verdict.held
-        and ruling.discards.is_prefix_of(result.verdict.discards)
+  claim if reaches_rules {
+    paper.is_fair(result.verdict) and any by_rules: Verdict {
+      reading.follows_rules(by_rules, paper.marks, paper.withdrawn_rows, paper.rules)
+        and by_rules.outcome == result.verdict.outcome
+        and by_rules.ranked == result.verdict.ranked
+        and by_rules.held == result.verdict.held
+        and by_rules.discards.is_prefix_of(result.verdict.discards)
         and every fault: Fault {
-          ruling.reasons.has(fault.reason) == result.verdict.reasons.has(fault.reason)
+          by_rules.reasons.has(fault.reason) == result.verdict.reasons.has(fault.reason)
         }
     }
   }
 
   // A ballot that never reached the rules is counted under none of them.
-  claim is_ruled or every fault: Fault { not result.verdict.reasons.has(fault.reason) }
+  claim reaches_rules or every fault: Fault { not result.verdict.reasons.has(fault.reason) }
 
   // A mark is held only with its ballot.
   claim result.verdict.outcome is :held or result.verdict.held.size == 0
@@ -190,22 +191,22 @@ fn settle(
   // Only a reviewer, a ruling or a supplied rule discards a mark, and the reason is true of it.
   claim every discard in result.verdict.discards {
     match discard.reason {
-      :reviewer_erase => is_corrected and changes.has(:erase(discard.mark))
-      :reviewer_grid => is_corrected and corrections.is_left_out(discard.mark, changes)
+      :reviewer_erase => is_taken_up and changes.has(:erase(discard.mark))
+      :reviewer_grid => is_taken_up and corrections.is_left_out(discard.mark, changes)
       :reviewer_invalid => is_voided
       :superseded => admission is :superseded
-      else => is_ruled and paper.justifies(discard)
+      else => reaches_rules and paper.justifies(discard)
     }
   }
 
-  claim result.is_corrected == is_corrected
+  claim result.is_set_aside == not is_taken_up
 
   entered = Grid.parse(ballot.grid)
   marks = entered.marks()
-  if admission is :superseded { return leave_as_entered(ballot, marks, :superseded) }
-  if admission is :held_as_copy { return leave_as_entered(ballot, marks, :duplicate_id) }
+  if admission is :superseded { return set_aside(ballot, marks, :superseded) }
+  if admission is :held_as_copy { return set_aside(ballot, marks, :duplicate_id) }
   if corrections.reason_to_hold(entered, changes) is some(reason) {
-    return leave_as_entered(ballot, marks, reason)
+    return set_aside(ballot, marks, reason)
   }
 
   grid = corrections.corrected_grid(entered, changes)
@@ -218,7 +219,7 @@ fn settle(
 
   proof if not changes.has(:invalid) and is_readable(contest, layout, grid) {
     withdrawn_rows = contest.withdrawn_rows(contest.layouts[layout])
-    reading.rulings_are_fair(
+    reading.rules_are_fair(
       Paper { marks: grid.marks(), withdrawn_rows, rules: contest.rules },
       found,
     )
@@ -249,7 +250,7 @@ fn settle(
     verdict: found,
     ranking,
     unclear,
-    is_corrected: true,
+    is_set_aside: false,
   }
 }
 

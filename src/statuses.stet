@@ -9,7 +9,7 @@ fn status_of_correction(review: Correction, decision: Decision) -> Status {
   if decision.overruled.has(review) { return :overruled }
 
   holds_ballot = review is :hold and decision.verdict.reasons.has(:reviewer_hold)
-  if decision.is_corrected or holds_ballot { :applied } else { :unused }
+  if decision.is_set_aside and not holds_ballot { :unused } else { :applied }
 }
 
 // Finds the copy that stands. If none does, a correction still waits on any copy that's held.
@@ -38,6 +38,6 @@ pub fn for_each(
 
   // If any of the copies that a ruling matches stands, the first one does.
   for ruling in ruled.rows {
-    visit(ruling.entry, if decisions[ruling.first_match].is_corrected { :applied } else { :unused })
+    visit(ruling.entry, if decisions[ruling.first_match].is_set_aside { :unused } else { :applied })
   }
 }

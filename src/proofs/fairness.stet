@@ -1,4 +1,4 @@
-// Why a ruling that follows the rulebook keeps the promises to the voter.
+// Why a verdict that follows the rulebook keeps the promises to the voter.
 part of reading
 
 spec fn keeps_promises(paper: Paper, found: Verdict) -> Bool {
@@ -79,8 +79,8 @@ spec fn in_order(paper: Paper, order: Order) -> Case {
   Case { marks: paper.marks, withdrawn_rows: paper.withdrawn_rows, rules: paper.rules, order }
 }
 
-proof fn ruling_keeps_promises(paper: Paper, found: Verdict) {
-  require is_ruling(found, paper.marks, paper.withdrawn_rows, paper.rules)
+proof fn verdict_keeps_promises(paper: Paper, found: Verdict) {
+  require follows_rules(found, paper.marks, paper.withdrawn_rows, paper.rules)
   claim keeps_promises(paper, found)
 
   prove every order: Order {

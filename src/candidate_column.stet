@@ -7,7 +7,7 @@ import ./settling { Decision }
 
 // However its `candidate` is read, the ruling doesn't change the box of someone else.
 pub spec fn changes_only_named_box(contest: Contest, ruling: Ruling, decision: Decision) -> Bool {
-  if not decision.is_corrected or ruling.candidate == "" { return true }
+  if decision.is_set_aside or ruling.candidate == "" { return true }
   (:mark(box) | :erase(box)) = ruling.entry.change else return true
   printed = contest.printed_name(decision.layout, box.row) else return true
   spec readings = [ruling.candidate, csv.unescape_formula(ruling.candidate)]
@@ -19,7 +19,7 @@ pub spec fn changes_only_named_box(contest: Contest, ruling: Ruling, decision: D
 fn mistake_in(contest: Contest, ruling: Ruling, decision: Decision) -> Text? {
   claim (result is none) == changes_only_named_box(contest, ruling, decision)
 
-  if not decision.is_corrected or ruling.candidate.is_empty() { return none }
+  if decision.is_set_aside or ruling.candidate.is_empty() { return none }
   (:mark(box) | :erase(box)) = ruling.entry.change else return none
 
   // If the layout is unknown or has no such row, the box is nobody's, and its ballot is held.
