@@ -8,22 +8,32 @@ pub type Standing =
   | superseded  // another copy stands
   | undecided   // no copy stands
 
-spec fn is_counted(ballot: Ballot, ruled: Rulings) -> Bool { ruled.of(ballot).has(:count) }
+spec fn is_counted(ballot: Ballot, all_rulings: Rulings) -> Bool {
+  all_rulings.of(ballot).has(:count)
+}
 
-spec fn beats(ballots: [Ballot], one: Int, other: Int, ruled: Rulings, preferred: [Text]) -> Bool {
+spec fn beats(
+  ballots: [Ballot],
+  one: Int,
+  other: Int,
+  all_rulings: Rulings,
+  preferred: [Text],
+) -> Bool {
   if not (0 <= one < ballots.size and 0 <= other < ballots.size) { return false }
-  if is_counted(ballots[other], ruled) { return ballots[one] == ballots[other] and one < other }
+  if is_counted(ballots[other], all_rulings) {
+    return ballots[one] == ballots[other] and one < other
+  }
 
-  is_counted(ballots[one], ruled)
+  is_counted(ballots[one], all_rulings)
     or (preferred.find(ballots[one].batch) is some(own)
       and own < (preferred.find(ballots[other].batch) else preferred.size))
 }
 
 // A copy stands just if it beats each of the others.
-spec fn wins(ballots: [Ballot], one: Int, ruled: Rulings, preferred: [Text]) -> Bool {
+spec fn wins(ballots: [Ballot], one: Int, all_rulings: Rulings, preferred: [Text]) -> Bool {
   0 <= one < ballots.size and every other in 0..ballots.size {
     if other != one and ballots[other].id == ballots[one].id {
-      beats(ballots, one, other, ruled, preferred)
+      beats(ballots, one, other, all_rulings, preferred)
     }
   }
 }
@@ -32,12 +42,12 @@ spec fn is_choice(
   choice: Int?,
   id: Str,
   ballots: [Ballot],
-  ruled: Rulings,
+  all_rulings: Rulings,
   preferred: [Text],
 ) -> Bool {
   (if choice is some(at) { 0 <= at < ballots.size and ballots[at].id == id })
     and every at, ballot in ballots {
-      if ballot.id == id { (choice == at) == wins(ballots, at, ruled, preferred) }
+      if ballot.id == id { (choice == at) == wins(ballots, at, all_rulings, preferred) }
     }
 }
 
@@ -59,16 +69,22 @@ fn count_ids(ballots: [Ballot]) -> Map<Text, Int> {
 }
 
 // The copies of one identifier, and the result, are positions in `ballots`.
-fn standing_copy(ballots: [Ballot], copies: [Int], ruled: Rulings, preferred: [Text]) -> Int? {
+fn standing_copy(
+  ballots: [Ballot],
+  copies: [Int],
+  all_rulings: Rulings,
+  preferred: [Text],
+) -> Int? {
   proved require every at in copies { 0 <= at < ballots.size and copies.count_of(at) == 1 }
   claim if result is some(at) { copies.has(at) }
   claim every one in copies {
     copies.size == 1
-      or (result == one)
-        == every other in copies { other == one or beats(ballots, one, other, ruled, preferred) }
+      or (result == one) == every other in copies {
+        other == one or beats(ballots, one, other, all_rulings, preferred)
+      }
   }
 
-  counted = copies.filter(at => ruled.of(ballots[at]).has(:count))
+  counted = copies.filter(at => all_rulings.of(ballots[at]).has(:count))
   if counted.min() is some(first) {
     return if counted.all(at => ballots[at] == ballots[first]) { first } else { none }
   }
@@ -83,8 +99,8 @@ fn standing_copy(ballots: [Ballot], copies: [Int], ruled: Rulings, preferred: [T
   prove in_batch.count_of(in_batch[0]) == 1
   prove in_batch[0] != in_batch[1]
   prove every one in copies {
-    not beats(ballots, one, in_batch[0], ruled, preferred)
-      and not beats(ballots, one, in_batch[1], ruled, preferred)
+    not beats(ballots, one, in_batch[0], all_rulings, preferred)
+      and not beats(ballots, one, in_batch[1], all_rulings, preferred)
   }
 
   none
@@ -123,14 +139,14 @@ fn shared_ids(ballots: [Ballot]) -> Map<Text, List<Int>> {
   shared
 }
 
-pub fn standings(ballots: [Ballot], ruled: Rulings, preferred: [Text]) -> List<Standing> {
+pub fn standings(ballots: [Ballot], all_rulings: Rulings, preferred: [Text]) -> List<Standing> {
   claim result.size == ballots.size
   claim every at, ballot in ballots {
     (result[at] is :sole) == (ballots.count(other => other.id == ballot.id) == 1)
   }
 
   claim every at in 0..ballots.size {
-    result[at] is :sole or (result[at] is :stands) == wins(ballots, at, ruled, preferred)
+    result[at] is :sole or (result[at] is :stands) == wins(ballots, at, all_rulings, preferred)
   }
 
   claim every at, ballot in ballots {
@@ -143,9 +159,9 @@ pub fn standings(ballots: [Ballot], ruled: Rulings, preferred: [Text]) -> List<S
   var chosen = Map<Text, Int?>()
   for id, copies in shared {
     invariant every key: Text { chosen.has(key) == (shared.has(key) and not _rest.has(key)) }
-    invariant every key, made in chosen { is_choice(made, key, ballots, ruled, preferred) }
+    invariant every key, made in chosen { is_choice(made, key, ballots, all_rulings, preferred) }
 
-    choice = standing_copy(ballots, copies, ruled, preferred)
+    choice = standing_copy(ballots, copies, all_rulings, preferred)
     prove every at: Int {
       copies.has(at) == (0 <= at < ballots.size and ballots[at].id == id)
     }
@@ -162,21 +178,21 @@ pub fn standings(ballots: [Ballot], ruled: Rulings, preferred: [Text]) -> List<S
 
 pub proof fn only_own_rulings_matter(
   ballots: [Ballot],
-  ruled: Rulings,
+  all_rulings: Rulings,
   revised: Rulings,
   preferred: [Text],
   at: Size,
 ) {
   require at < ballots.size
   require every ballot in ballots {
-    ballot.id != ballots[at].id or ruled.of(ballot) == revised.of(ballot)
+    ballot.id != ballots[at].id or all_rulings.of(ballot) == revised.of(ballot)
   }
 
-  claim standings(ballots, ruled, preferred)[at] == standings(ballots, revised, preferred)[at]
+  claim standings(ballots, all_rulings, preferred)[at] == standings(ballots, revised, preferred)[at]
 
   prove every one, ballot in ballots {
     if ballot.id == ballots[at].id {
-      wins(ballots, one, ruled, preferred) == wins(ballots, one, revised, preferred)
+      wins(ballots, one, all_rulings, preferred) == wins(ballots, one, revised, preferred)
     }
   }
 }

@@ -37,7 +37,7 @@ table Deed     | action: Str | details: Str     | offset: Int {
 }
 
 data Vote { id: Id, batch: Batch, entered: Entered, is_counted: Bool, deeds: [Deed?; 2] }
-data World { votes: [Vote?; 6], reviews: [(Id, Deed)?; 4], preferred: [Batch?; 2] }
+data World { votes: [Vote?; 6], corrections: [(Id, Deed)?; 4], preferred: [Batch?; 2] }
 
 fn Vote.ballot(self) -> Ballot {
   ballot(@id.name, @entered.layout, @entered.grid, @batch.name)
@@ -51,8 +51,10 @@ fn Vote.rulings(self) -> List<Deed> {
 
 fn World.cast(self) -> List<Vote> { @votes.filter_map(vote => vote) }
 
-fn World.corrections(self) -> List<(Id, Deed)> {
-  @reviews.filter_map(review => review).filter(review => review.1.action is not "count" | "grid")
+fn World.allowed_corrections(self) -> List<(Id, Deed)> {
+  @corrections
+    .filter_map(correction => correction)
+    .filter(correction => correction.1.action is not "count" | "grid")
 }
 
 fn World.rulings_on(self, vote: Vote) -> List<Deed> {
@@ -98,26 +100,28 @@ fn clash(one: Deed, other: Deed) -> Bool {
 // Edits the evidence by hand, and has the rules read what's left.
 fn World.expected(self, election: Contest, at: Int) -> (Outcome, List<Candidate>) {
   vote = @cast()[at]
-  ruled = @rulings_on(vote)
-  var deeds = @corrections().filter(review => review.0 == vote.id).map(review => review.1)
-  for ruling in ruled {
-    deeds.retain(review => match ruling.action {
+  rulings = @rulings_on(vote)
+  var deeds = @allowed_corrections()
+    .filter(correction => correction.0 == vote.id)
+    .map(correction => correction.1)
+  for ruling in rulings {
+    deeds.retain(correction => match ruling.action {
       "invalid" => false
-      "layout" => review.action != "layout"
-      "grid" => review.offset < 0
-      "count" => review is not :hold | :invalid
-      else => review.offset != ruling.offset
+      "layout" => correction.action != "layout"
+      "grid" => correction.offset < 0
+      "count" => correction is not :hold | :invalid
+      else => correction.offset != ruling.offset
     })
   }
 
   if @cast().count(other => other.id == vote.id) > 1 {
     standing = @standing(vote.id)
-      else return (if Set.of(ruled) == Set.of([Deed.invalid]) { :invalid } else { :held }, [])
+      else return (if Set.of(rulings) == Set.of([Deed.invalid]) { :invalid } else { :held }, [])
     if standing != at { return (:invalid, []) }
     if deeds.size > 0 { return (:held, []) }
   }
 
-  deeds += ruled
+  deeds += rulings
   if deeds.has(:hold) or deeds.any(one => deeds.any(other => clash(one, other))) {
     return (:held, [])
   }
@@ -142,22 +146,24 @@ fn World.expected(self, election: Contest, at: Int) -> (Outcome, List<Candidate>
 
 // Each ruling is written on `repeats` rows.
 fn World.run(self, election: Contest, repeats: Size) -> List<Decision> {
-  var reviews = "ballot,action,row,rank,layout,note\n"
-  for (id, deed) in @corrections() { reviews.add("{id.name},{deed.action},{deed.details}\n") }
+  var correction_rows = "ballot,action,row,rank,layout,note\n"
+  for (id, deed) in @allowed_corrections() {
+    correction_rows.add("{id.name},{deed.action},{deed.details}\n")
+  }
 
-  var rows = "batch,ballot,entered_layout,entered_grid,action,row,rank,layout,grid,by\n"
+  var ruling_rows = "batch,ballot,entered_layout,entered_grid,action,row,rank,layout,grid,by\n"
   for vote in @cast() {
     named = "{vote.batch.name},{vote.id.name},{vote.entered.layout},{vote.entered.grid}"
     for deed in vote.rulings() {
-      rows.add("{named},{deed.action},{deed.details},RO\n".repeat(repeats))
+      ruling_rows.add("{named},{deed.action},{deed.details},RO\n".repeat(repeats))
     }
   }
 
   received = @cast().map(vote => vote.ballot())
-  var reviewed = Corrections {}, ruled = Rulings {}, finder = Finder(received)
-  reviewed.add_file("corrections.csv", reviews, Set.of(["one", "two", "three"]))
-  ruled.add_file("rulings.csv", rows, edit finder)
-  settling.settle_all(election, received, reviewed, ruled)
+  var all_corrections = Corrections {}, all_rulings = Rulings {}, finder = Finder(received)
+  all_corrections.add_file("corrections.csv", correction_rows, Set.of(["one", "two", "three"]))
+  all_rulings.add_file("rulings.csv", ruling_rows, edit finder)
+  settling.settle_all(election, received, all_corrections, all_rulings)
 }
 
 test "rulings and copies match the model, in any order, and add up" (worlds: List<World>) {
@@ -181,7 +187,7 @@ test "rulings and copies match the model, in any order, and add up" (worlds: Lis
 
     var reordered = copy world
     reordered.votes.reverse()
-    reordered.reviews.reverse()
+    reordered.corrections.reverse()
     for edit vote in reordered.votes {
       if edit vote is some(cast) { cast.deeds.reverse() }
     }

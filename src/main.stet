@@ -49,21 +49,21 @@ fn read_input<T: Owned>(file: cli.File, parse: fn(Str) -> T fails BadInput) -> T
 
 fn read_corrections(files: [cli.File], entered: [Ballot]) -> Corrections {
   ballot_ids = Set.of(entered.map(ballot => ballot.id))
-  var reviewed = Corrections {}
+  var all_corrections = Corrections {}
   for file in files {
-    read_input(file, text => reviewed.add_file("{file}", text, ballot_ids))
+    read_input(file, text => all_corrections.add_file("{file}", text, ballot_ids))
   }
 
-  reviewed
+  all_corrections
 }
 
 fn read_rulings(files: [cli.File], entered: [Ballot]) -> Rulings {
-  var ruled = Rulings {}, finder = Finder(entered)
+  var all_rulings = Rulings {}, finder = Finder(entered)
   for file in files {
-    read_input(file, text => ruled.add_file("{file}", text, edit finder))
+    read_input(file, text => all_rulings.add_file("{file}", text, edit finder))
   }
 
-  ruled
+  all_rulings
 }
 
 fn report(exit: Exit, message: Str) -> u8 {
@@ -86,10 +86,11 @@ fn run(options: Options) -> u8 {
   var entered = List<Ballot>()
   for file in options.ballots { entered += read_input(file, text => ballots.parse(text)) }
 
-  reviewed = read_corrections(options.corrections, entered)
-  ruled = read_rulings(options.rulings, entered)
-  decisions = settling.settle_all(election, entered, reviewed, ruled, options.max_choices)
-  candidate_column.check(election, ruled.rows, decisions)
+  all_corrections = read_corrections(options.corrections, entered)
+  all_rulings = read_rulings(options.rulings, entered)
+  decisions =
+    settling.settle_all(election, entered, all_corrections, all_rulings, options.max_choices)
+  candidate_column.check(election, all_rulings.rows, decisions)
   var counts = reconciliation.reconcile(decisions)
   if options.manifest is some(file) {
     counts = read_input(file, text => reconciliation.with_manifest(counts, manifest.parse(text)))
@@ -106,8 +107,8 @@ fn run(options: Options) -> u8 {
     election,
     decisions,
     counts,
-    reviewed,
-    ruled,
+    all_corrections,
+    all_rulings,
     options.max_choices,
   ) catch e {
     why = if e.code == "exists" { "it already exists, so name a new folder" } else { "{e}" }

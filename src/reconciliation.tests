@@ -1,5 +1,6 @@
 import ./choices { MaxChoices }
-import ./corrections { Correction, Corrections }
+import ./changes { Change }
+import ./corrections { Corrections }
 import ./grid { Mark }
 import ./reading { Rules }
 import ./rulings { Rulings }
@@ -8,11 +9,18 @@ import ./samples { ballot, sample_contest }
 // Few values are used, so that identifiers, batches and corrections often collide.
 type Small = Int where 0 <= it <= 3
 type Boxes = Int where 0 <= it < 512
-type Review = mark(Small, Small) | erase(Small, Small) | layout(Bool) | invalid | hold
+type Correction = mark(Small, Small) | erase(Small, Small) | layout(Bool) | invalid | hold
 
-data Entry { batch: Small, id: u8, boxes: Boxes, is_faint: Bool, first: Review?, second: Review? }
+data Entry {
+  batch: Small,
+  id: u8,
+  boxes: Boxes,
+  is_faint: Bool,
+  first: Correction?,
+  second: Correction?,
+}
 
-fn Review.correction(self) -> Correction {
+fn Correction.change(self) -> Change {
   match self {
     :mark(row, rank) => :mark(Mark { row: row + 1, rank: rank + 1 })
     :erase(row, rank) => :erase(Mark { row: row + 1, rank: rank + 1 })
@@ -38,17 +46,17 @@ test "ballots and marks add up under any rules and corrections" (
   rules: Rules,
   entries: List<Entry>,
 ) {
-  var election = sample_contest(), reviewed = Corrections {}
+  var election = sample_contest(), all_corrections = Corrections {}
   election.rules = rules
   for entry in entries {
-    for review in [entry.first, entry.second] {
-      given = review else continue
-      reviewed.by_ballot.get_or_insert("{entry.id}", []).push(given.correction())
+    for correction in [entry.first, entry.second] {
+      given = correction else continue
+      all_corrections.by_ballot.get_or_insert("{entry.id}", []).push(given.change())
     }
   }
 
   received = entries.map(entry => ballot("{entry.id}", "web", entry.grid(), "{entry.batch}"))
-  decisions = settling.settle_all(election, received, reviewed, Rulings {})
+  decisions = settling.settle_all(election, received, all_corrections, Rulings {})
   counts = reconcile(decisions)
   for batch, tally in counts.batches {
     own = received.filter(each => each.batch == batch)
@@ -63,7 +71,7 @@ test "ballots and marks add up under any rules and corrections" (
 
   // A limit only moves the marks that it cuts off from exported to discarded.
   for count in 1..=3 {
-    cut = settling.settle_all(election, received, reviewed, Rulings {}, MaxChoices { count })
+    cut = settling.settle_all(election, received, all_corrections, Rulings {}, MaxChoices { count })
     for at, whole in decisions {
       expect cut[at].verdict.outcome == whole.verdict.outcome
       expect cut[at].ranking == whole.ranking.first_items(count)
@@ -78,8 +86,8 @@ test "ballots and marks add up under any rules and corrections" (
   }
 
   // The order of the corrections makes no difference.
-  for id in reviewed.by_ballot.keys() { reviewed.by_ballot[id].reverse() }
-  again = settling.settle_all(election, received, reviewed, Rulings {})
+  for id in all_corrections.by_ballot.keys() { all_corrections.by_ballot[id].reverse() }
+  again = settling.settle_all(election, received, all_corrections, Rulings {})
   expect reconcile(again) == counts
   expect again.map(each => each.ranking) == decisions.map(each => each.ranking)
 }

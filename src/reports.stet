@@ -151,9 +151,13 @@ pub fn held_csv(contest: Contest, decisions: [Decision]) -> Text {
   })
 }
 
-pub fn decisions_csv(reviewed: Corrections, ruled: Rulings, decisions: [Decision]) -> Text {
+pub fn decisions_csv(
+  all_corrections: Corrections,
+  all_rulings: Rulings,
+  decisions: [Decision],
+) -> Text {
   spreadsheet(["file", "line", "ballot", "action", "by", "status"], out => {
-    statuses.for_each(reviewed, ruled, decisions, (entry, status) => {
+    statuses.for_each(all_corrections, all_rulings, decisions, (entry, status) => {
       action = entry.change.action()
       out.write_row([entry.file, "{entry.line}", entry.ballot_id, action, entry.by, status.name])
     })

@@ -46,8 +46,8 @@ pub fn save(
   contest: Contest,
   decisions: [Decision],
   counts: Reconciliation,
-  reviewed: Corrections,
-  ruled: Rulings,
+  all_corrections: Corrections,
+  all_rulings: Rulings,
   max_choices: MaxChoices?,
 ) {
   // The rankings count just the ballots that the reconciliation calls exported.
@@ -59,7 +59,7 @@ pub fn save(
   }
 
   // No ruling that's applied names one candidate and changes another's box.
-  proved require every ruling in ruled.rows {
+  proved require every ruling in all_rulings.rows {
     decisions.get(ruling.first_match) is some(decision)
       and candidate_column.changes_only_named_box(contest, ruling, decision)
   }
@@ -85,6 +85,10 @@ pub fn save(
     add_text(edit tree, "private/exceptions.csv", reports.exceptions_csv(decisions))
     add_text(edit tree, "private/discards.csv", reports.discards_csv(contest, decisions))
     add_text(edit tree, "private/held.csv", reports.held_csv(contest, decisions))
-    add_text(edit tree, "private/decisions.csv", reports.decisions_csv(reviewed, ruled, decisions))
+    add_text(
+      edit tree,
+      "private/decisions.csv",
+      reports.decisions_csv(all_corrections, all_rulings, decisions),
+    )
   })
 }

@@ -1,7 +1,8 @@
 // The returning officer's rulings: which corrections they overrule, and which ballots they match.
 import csv
 import ./ballots { Ballot }
-import ./corrections { Correction, Entry }
+import ./changes { Change }
+import ./corrections { Entry }
 import ./input { Sheet, mistake_at }
 
 // One row of a file of rulings.
@@ -12,48 +13,48 @@ pub data Ruling {
 }
 
 pub data Rulings {
-  by_copy: Map<Ballot, List<Correction>> = Map(),  // copies that are alike share their rulings
+  by_copy: Map<Ballot, List<Change>> = Map(),  // copies that are alike share their rulings
   rows: List<Ruling> = [],
 }
 
-pub fn Rulings.of(self, ballot: Ballot) -> [Correction] {
+pub fn Rulings.of(self, ballot: Ballot) -> [Change] {
   if @by_copy.get(ballot) is some(found) { found } else { [] }
 }
 
 // The table of rulings, from the correction's side.
-pub spec fn is_overruled(review: Correction, ruled: [Correction]) -> Bool {
-  ruled.has(:invalid) or match review {
-    :mark(place) | :erase(place) => ruled.has(:mark(place))
-      or ruled.has(:erase(place))
-      or any ruling in ruled { ruling is :grid(_) }
-    :layout(_) => any ruling in ruled { ruling is :layout(_) }
-    :invalid | :hold => ruled.has(:count)
+pub spec fn is_overruled(correction: Change, rulings: [Change]) -> Bool {
+  rulings.has(:invalid) or match correction {
+    :mark(place) | :erase(place) => rulings.has(:mark(place))
+      or rulings.has(:erase(place))
+      or any ruling in rulings { ruling is :grid(_) }
+    :layout(_) => any ruling in rulings { ruling is :layout(_) }
+    :invalid | :hold => rulings.has(:count)
     :grid(_) | :count => false
   }
 }
 
-pub fn overrule(ruled: [Correction], review: Correction) -> Bool {
-  claim result == is_overruled(review, ruled)
+pub fn overrule(rulings: [Change], correction: Change) -> Bool {
+  claim result == is_overruled(correction, rulings)
 
-  ruled.any(ruling => match ruling {
-    :mark(place) | :erase(place) => review == :mark(place) or review == :erase(place)
-    :layout(_) => review is :layout(_)
+  rulings.any(ruling => match ruling {
+    :mark(place) | :erase(place) => correction == :mark(place) or correction == :erase(place)
+    :layout(_) => correction is :layout(_)
     :invalid => true
-    :grid(_) => review is :mark(_) | :erase(_)
-    :count => review is :hold | :invalid
+    :grid(_) => correction is :mark(_) | :erase(_)
+    :count => correction is :hold | :invalid
     :hold => false
   })
 }
 
-pub fn in_force(reviews: [Correction], ruled: [Correction]) -> List<Correction> {
-  claim every change: Correction {
+pub fn in_force(corrections: [Change], rulings: [Change]) -> List<Change> {
+  claim every change: Change {
     result.has(change)
-      == (ruled.has(change) or (reviews.has(change) and not is_overruled(change, ruled)))
+      == (rulings.has(change) or (corrections.has(change) and not is_overruled(change, rulings)))
   }
 
-  claim if ruled.size == 0 { result == reviews }
+  claim if rulings.size == 0 { result == corrections }
 
-  reviews.filter(review => not overrule(ruled, review)) + ruled
+  corrections.filter(correction => not overrule(rulings, correction)) + rulings
 }
 
 const actions: [Str] = ["mark", "erase", "layout", "invalid", "grid", "count"]
@@ -138,13 +139,13 @@ pub fn Rulings.add_file(edit self, file: Str, text: Str, edit finder: Finder) {
   while sheet.next() {
     if sheet.cell("action").is_empty() { continue }
     found = finder.match_row(sheet)
-    ruling = corrections.parse_row(sheet, actions, detail_columns)
+    change = corrections.parse_row(sheet, actions, detail_columns)
     by = sheet.required("by")
     ballot = finder.ballots[found.first]
-    @by_copy.get_or_insert(ballot, []).push_unique(ruling)
-    entry = Entry { file, line: sheet.line(), ballot_id: ballot.id, change: ruling, by }
+    @by_copy.get_or_insert(ballot, []).push_unique(change)
+    entry = Entry { file, line: sheet.line(), ballot_id: ballot.id, change, by }
     @rows.push(Ruling { entry, first_match: found.first, candidate: sheet.cell("candidate") })
-    if ruling is :invalid {
+    if change is :invalid {
       started = Voiding { first_line: entry.line, copies: found.count }
       voidings.get_or_insert(found.first, started).rows += 1
     }

@@ -16,7 +16,7 @@ const entered: List<Ballot> = [
 ]
 
 // Returns each ballot's rulings.
-fn parse_rows(text: Str, received: [Ballot] = entered) -> List<List<Correction>> {
+fn parse_rows(text: Str, received: [Ballot] = entered) -> List<List<Change>> {
   var all = Rulings {}, finder = Finder(received)
   all.add_file("rulings.csv", text, edit finder)
   received.map(each => copy all.of(each))
@@ -146,16 +146,16 @@ test "invalid never voids more copies than its file has rows for, and enough row
   var received = List<Ballot>()
   for kind, count in copies { received += List.filled(count, kinds[kind]) }
 
-  var ruled = Rulings {}, finder = Finder(received)
+  var all_rulings = Rulings {}, finder = Finder(received)
   for file in files {
     text = "ballot,batch,entered_grid,action,by\n" + file.map(row => row.text()).join("")
-    ruled.add_file("rulings.csv", text, edit finder) catch _ {
+    all_rulings.add_file("rulings.csv", text, edit finder) catch _ {
       expect file.any(row => row.is_invalid and invalid_rows(file, row.kind) < copies[row.kind])
       return
     }
   }
 
-  decisions = settling.settle_all(sample_contest(), received, Corrections {}, ruled)
+  decisions = settling.settle_all(sample_contest(), received, Corrections {}, all_rulings)
   for file in files {
     for row in file.filter(row => row.is_invalid) {
       voided = decisions.count(

@@ -1,24 +1,27 @@
 // Decides what becomes of each ballot.
 import ./ballots { Ballot }
+import ./changes {
+  Change, can_apply, changed_grid, changed_layout, is_given, is_left_out, reason_to_hold,
+}
 import ./choices { MaxChoices }
 import ./contest { Candidate, Contest }
 import ./copies { Standing }
-import ./corrections { Correction, Corrections }
+import ./corrections { Corrections }
 import ./grid { Grid, Mark }
 import ./promises { Paper }
 import ./reading { Fault }
-import ./rulings { Rulings }
+import ./rulings { Rulings, in_force, is_overruled, overrule }
 import ./verdict { Discard, Reason, Verdict }
 
 pub type Decision {
   pub readonly ballot: Ballot,
-  pub readonly layout: Text,  // after corrections
+  pub readonly layout: Text,  // after corrections and rulings
   pub readonly marks_entered: Int,
-  pub readonly marks_added: Int,  // by reviewers
+  pub readonly marks_added: Int,  // by corrections and rulings
   pub readonly verdict: Verdict,
   pub readonly ranking: List<Candidate>,  // empty unless the ballot is exported
   pub readonly unclear: List<Mark> = [],  // empty unless the ballot is held for these boxes
-  pub readonly overruled: List<Correction> = [],
+  pub readonly overruled: List<Change> = [],
   pub readonly is_set_aside: Bool,  // superseded or held as entered, with nothing applied to it
 }
   claim @marks_entered + @marks_added
@@ -63,20 +66,20 @@ fn judge(contest: Contest, layout_name: Str, grid: Grid) -> Verdict {
 // Only an admitted ballot has its corrections and rulings applied.
 type Admission = admitted | held_as_copy | superseded
 
-fn admit(standing: Standing, reviews: [Correction], ruled: [Correction]) -> Admission {
+fn admit(standing: Standing, corrections: [Change], rulings: [Change]) -> Admission {
   claim (result is :superseded) == (standing is :superseded)
   claim (result is :admitted) == match standing {
     :sole => true
-    :stands => every review in reviews { rulings.is_overruled(review, ruled) }
+    :stands => every correction in corrections { is_overruled(correction, rulings) }
     :superseded => false
-    :undecided => ruled.size > 0 and every ruling in ruled { ruling is :invalid }
+    :undecided => rulings.size > 0 and every ruling in rulings { ruling is :invalid }
   }
 
   match standing {
     :sole => :admitted
     // A correction may have been meant for another copy.
-    :stands if reviews.all(review => rulings.overrule(ruled, review)) => :admitted
-    :undecided if ruled.has(:invalid) and ruled.all(ruling => ruling is :invalid) => :admitted
+    :stands if corrections.all(correction => overrule(rulings, correction)) => :admitted
+    :undecided if rulings.has(:invalid) and rulings.all(ruling => ruling is :invalid) => :admitted
     :stands | :undecided => :held_as_copy
     :superseded => :superseded
   }
@@ -99,12 +102,7 @@ fn set_aside(ballot: Ballot, marks: [Mark], reason: Reason) -> Decision {
 }
 
 // `changes` has the ballot's rulings, and the corrections that they leave.
-fn settle(
-  contest: Contest,
-  ballot: Ballot,
-  changes: [Correction],
-  admission: Admission,
-) -> Decision {
+fn settle(contest: Contest, ballot: Ballot, changes: [Change], admission: Admission) -> Decision {
   claim result.ballot == ballot
   claim (result.verdict.outcome is :exported) == (result.ranking.size > 0)
 
@@ -119,9 +117,9 @@ fn settle(
   claim result.layout == ballot.layout or changes.has(:layout(result.layout))
   claim every i, mark in result.verdict.ranked {
     printed_at(contest, result.layout, mark.row) == result.ranking[i]
-      and (Grid.parse(ballot.grid).cell(mark) == :marked or corrections.is_given(mark, changes))
+      and (Grid.parse(ballot.grid).cell(mark) == :marked or is_given(mark, changes))
       and not changes.has(:erase(mark))
-      and not corrections.is_left_out(mark, changes)
+      and not is_left_out(mark, changes)
   }
 
   // Each mark that was entered is exported, discarded or held, exactly once.
@@ -132,8 +130,7 @@ fn settle(
 
   // A superseded copy is invalid. One that the rulings don't settle is held, and so is a ballot
   // whose corrections and rulings can't be applied.
-  spec is_taken_up =
-    admission is :admitted and corrections.can_apply(Grid.parse(ballot.grid), changes)
+  spec is_taken_up = admission is :admitted and can_apply(Grid.parse(ballot.grid), changes)
   claim if admission is :superseded {
     result.verdict.outcome is :invalid
   } else {
@@ -143,18 +140,16 @@ fn settle(
   // The only other marks are those that reviewers added, and each of them is listed once too.
   claim every mark: Mark {
     if not Grid.parse(ballot.grid).has_mark(mark) {
-      result.verdict.times_listed(mark) == Int(is_taken_up and corrections.is_given(mark, changes))
+      result.verdict.times_listed(mark) == Int(is_taken_up and is_given(mark, changes))
     }
   }
 
   // A reviewer can void any ballot. Otherwise one that can't be read is held.
-  spec final_grid = corrections.corrected_grid(Grid.parse(ballot.grid), changes)
+  spec final_grid = changed_grid(Grid.parse(ballot.grid), changes)
   spec is_voided = is_taken_up and changes.has(:invalid)
   spec reaches_rules =
     is_taken_up and not is_voided and is_readable(contest, result.layout, final_grid)
-  claim if is_taken_up {
-    result.layout == corrections.corrected_layout(ballot.layout, changes)
-  }
+  claim if is_taken_up { result.layout == changed_layout(ballot.layout, changes) }
 
   claim if is_voided or admission is :superseded {
     result.verdict.outcome is :invalid
@@ -192,7 +187,7 @@ fn settle(
   claim every discard in result.verdict.discards {
     match discard.reason {
       :reviewer_erase => is_taken_up and changes.has(:erase(discard.mark))
-      :reviewer_grid => is_taken_up and corrections.is_left_out(discard.mark, changes)
+      :reviewer_grid => is_taken_up and is_left_out(discard.mark, changes)
       :reviewer_invalid => is_voided
       :superseded => admission is :superseded
       else => reaches_rules and paper.justifies(discard)
@@ -205,12 +200,10 @@ fn settle(
   marks = entered.marks()
   if admission is :superseded { return set_aside(ballot, marks, :superseded) }
   if admission is :held_as_copy { return set_aside(ballot, marks, :duplicate_id) }
-  if corrections.reason_to_hold(entered, changes) is some(reason) {
-    return set_aside(ballot, marks, reason)
-  }
+  if reason_to_hold(entered, changes) is some(reason) { return set_aside(ballot, marks, reason) }
 
-  grid = corrections.corrected_grid(entered, changes)
-  layout = corrections.corrected_layout(ballot.layout, changes)
+  grid = changed_grid(entered, changes)
+  layout = changed_layout(ballot.layout, changes)
   var found = if changes.has(:invalid) {
     verdict.invalidate(grid.marks(), :reviewer_invalid)
   } else {
@@ -257,13 +250,13 @@ fn settle(
 fn settle_with_rulings(
   contest: Contest,
   ballot: Ballot,
-  reviews: [Correction],
-  ruled: [Correction],
+  corrections: [Change],
+  rulings: [Change],
   standing: Standing,
 ) -> Decision {
   // All that `settle` claims carries over, since this only adds to the record.
   spec settled =
-    settle(contest, ballot, rulings.in_force(reviews, ruled), admit(standing, reviews, ruled))
+    settle(contest, ballot, in_force(corrections, rulings), admit(standing, corrections, rulings))
   claim result == Decision {
     ..settled,
     overruled: result.overruled,
@@ -272,19 +265,19 @@ fn settle_with_rulings(
 
   claim every reason: Reason {
     result.verdict.reasons.has(reason)
-      == (settled.verdict.reasons.has(reason) or (reason is :ruling and ruled.size > 0))
+      == (settled.verdict.reasons.has(reason) or (reason is :ruling and rulings.size > 0))
   }
 
   claim standing is :sole | :stands or result.verdict.outcome is :invalid | :held
-  claim every review in result.overruled { rulings.is_overruled(review, ruled) }
+  claim every correction in result.overruled { is_overruled(correction, rulings) }
 
-  admission = admit(standing, reviews, ruled)
-  var decision = settle(contest, ballot, rulings.in_force(reviews, ruled), admission)
-  if not ruled.is_empty() { decision.verdict.reasons.push(:ruling) }
+  admission = admit(standing, corrections, rulings)
+  var decision = settle(contest, ballot, in_force(corrections, rulings), admission)
+  if not rulings.is_empty() { decision.verdict.reasons.push(:ruling) }
 
   // The rulings on any other copy aren't applied, so they overrule nothing.
   if admission is :admitted or standing is :stands {
-    decision.overruled = reviews.filter(review => rulings.overrule(ruled, review))
+    decision.overruled = corrections.filter(correction => overrule(rulings, correction))
   }
 
   decision
@@ -330,15 +323,15 @@ pub proof fn labels_are_ignored(
   contest: Contest,
   ballot: Ballot,
   renamed: Ballot,
-  reviews: [Correction],
-  ruled: [Correction],
+  corrections: [Change],
+  rulings: [Change],
   standing: Standing,
   max_choices: MaxChoices?,
 ) {
   require renamed.layout == ballot.layout and renamed.grid == ballot.grid
 
-  spec one = settle_with_rulings(contest, ballot, reviews, ruled, standing)
-  spec other = settle_with_rulings(contest, renamed, reviews, ruled, standing)
+  spec one = settle_with_rulings(contest, ballot, corrections, rulings, standing)
+  spec other = settle_with_rulings(contest, renamed, corrections, rulings, standing)
   claim one.verdict.outcome == other.verdict.outcome and one.ranking == other.ranking
   claim one.shortened(max_choices).ranking == other.shortened(max_choices).ranking
 }
@@ -346,16 +339,21 @@ pub proof fn labels_are_ignored(
 pub fn settle_all(
   contest: Contest,
   ballots: [Ballot],
-  reviewed: Corrections,
-  ruled: Rulings,
+  all_corrections: Corrections,
+  all_rulings: Rulings,
   max_choices: MaxChoices? = none,
 ) -> List<Decision> {
   claim result.size == ballots.size
   claim every i, ballot in ballots {
-    standing = copies.standings(ballots, ruled, contest.rules.preferred_batches)[i]
+    standing = copies.standings(ballots, all_rulings, contest.rules.preferred_batches)[i]
     result[i]
-      == settle_with_rulings(contest, ballot, reviewed.of(ballot.id), ruled.of(ballot), standing)
-        .shortened(max_choices)
+      == settle_with_rulings(
+        contest,
+        ballot,
+        all_corrections.of(ballot.id),
+        all_rulings.of(ballot),
+        standing,
+      ).shortened(max_choices)
   }
 
   claim if max_choices is some(limit) {
@@ -371,11 +369,16 @@ pub fn settle_all(
     }
   }
 
-  standings = copies.standings(ballots, ruled, contest.rules.preferred_batches)
+  standings = copies.standings(ballots, all_rulings, contest.rules.preferred_batches)
   List.filled_by(ballots.size, at => {
     ballot = ballots[at]
-    settle_with_rulings(contest, ballot, reviewed.of(ballot.id), ruled.of(ballot), standings[at])
-      .shortened(max_choices)
+    settle_with_rulings(
+      contest,
+      ballot,
+      all_corrections.of(ballot.id),
+      all_rulings.of(ballot),
+      standings[at],
+    ).shortened(max_choices)
   })
 }
 
@@ -383,15 +386,15 @@ pub fn settle_all(
 pub proof fn limit_only_shortens(
   contest: Contest,
   ballots: [Ballot],
-  reviewed: Corrections,
-  ruled: Rulings,
+  all_corrections: Corrections,
+  all_rulings: Rulings,
   limit: MaxChoices,
   at: Size,
 ) {
   require at < ballots.size
 
-  spec whole = settle_all(contest, ballots, reviewed, ruled, none)[at]
-  spec short = settle_all(contest, ballots, reviewed, ruled, limit)[at]
+  spec whole = settle_all(contest, ballots, all_corrections, all_rulings, none)[at]
+  spec short = settle_all(contest, ballots, all_corrections, all_rulings, limit)[at]
   claim short.verdict.outcome == whole.verdict.outcome
   claim short.ranking.is_prefix_of(whole.ranking)
   claim short.ranking.size == min(whole.ranking.size, limit.count)
@@ -408,19 +411,19 @@ pub proof fn limit_only_shortens(
 pub proof fn other_rulings_are_ignored(
   contest: Contest,
   ballots: [Ballot],
-  reviewed: Corrections,
-  ruled: Rulings,
+  all_corrections: Corrections,
+  all_rulings: Rulings,
   revised: Rulings,
   max_choices: MaxChoices?,
   at: Size,
 ) {
   require at < ballots.size
   require every ballot in ballots {
-    ballot.id != ballots[at].id or ruled.of(ballot) == revised.of(ballot)
+    ballot.id != ballots[at].id or all_rulings.of(ballot) == revised.of(ballot)
   }
 
-  claim settle_all(contest, ballots, reviewed, ruled, max_choices)[at]
-    == settle_all(contest, ballots, reviewed, revised, max_choices)[at]
+  claim settle_all(contest, ballots, all_corrections, all_rulings, max_choices)[at]
+    == settle_all(contest, ballots, all_corrections, revised, max_choices)[at]
 
-  copies.only_own_rulings_matter(ballots, ruled, revised, contest.rules.preferred_batches, at)
+  copies.only_own_rulings_matter(ballots, all_rulings, revised, contest.rules.preferred_batches, at)
 }

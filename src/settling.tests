@@ -3,12 +3,12 @@ import ./samples { ballot, sample_contest }
 // Describes each decision by its outcome, its candidates' initials and its reasons.
 fn decide(
   received: [Ballot],
-  reviewed: Corrections = Corrections {},
-  ruled: Rulings = Rulings {},
+  all_corrections: Corrections = Corrections {},
+  all_rulings: Rulings = Rulings {},
   max_choices: MaxChoices? = none,
 ) -> List<Text> {
   sample = sample_contest()
-  settle_all(sample, received, reviewed, ruled, max_choices).map(decision => {
+  settle_all(sample, received, all_corrections, all_rulings, max_choices).map(decision => {
     var words: List<Text> = [decision.verdict.outcome.name]
     for candidate in decision.ranking { words.push(sample.name(candidate).first_bytes(1)) }
     for reason in decision.verdict.reasons { words.push(reason.name) }
@@ -37,11 +37,11 @@ test "every copy of an identifier is held, even in another batch" {
   ]) == ["held duplicate_id", "exported B", "held duplicate_id"]
 }
 
-fn correct(layout: Str, grid: Str, changes: [Correction], given: [Correction] = []) -> Text {
-  var reviewed = Corrections {}, ruled = Rulings {}
-  reviewed.by_ballot["1"] = changes
-  ruled.by_copy[ballot("1", layout, grid)] = given
-  decide([ballot("1", layout, grid)], reviewed, ruled)[0]
+fn correct(layout: Str, grid: Str, changes: [Change], given: [Change] = []) -> Text {
+  var all_corrections = Corrections {}, all_rulings = Rulings {}
+  all_corrections.by_ballot["1"] = changes
+  all_rulings.by_copy[ballot("1", layout, grid)] = given
+  decide([ballot("1", layout, grid)], all_corrections, all_rulings)[0]
 }
 
 fn box(row: Int, rank: Int) -> Mark { Mark { row, rank } }
@@ -95,7 +95,7 @@ test "rulings conflict and misfit as corrections do, and a count doesn't bypass 
   expect correct("web", grid, [], [:count]) == "held unclear_mark ruling"
 }
 
-fn new_grid(text: Str) -> Correction { :grid(Grid.parse(text)) }
+fn new_grid(text: Str) -> Change { :grid(Grid.parse(text)) }
 
 test "a new grid overrules marks and erasures, and conflicts with rulings on the boxes" {
   mended = new_grid(".x./x../...")
@@ -104,7 +104,7 @@ test "a new grid overrules marks and erasures, and conflicts with rulings on the
   expect correct("web", "x../.../...", [], [new_grid("x")])
     == "held wrong_shape reviewer_grid ruling"
 
-  other = each(new_grid("x../.../..."), Correction.mark(box(1, 2)), Correction.erase(box(1, 1)))
+  other = each(new_grid("x../.../..."), Change.mark(box(1, 2)), Change.erase(box(1, 1)))
   expect correct("web", "x?", [], [mended, other]) == "held corrections_conflict ruling"
 }
 
@@ -113,15 +113,15 @@ const south = ballot("1", "web", ".../x../...", "south")
 
 // Settles a copy from the north, and two from the south that are alike.
 fn rule_on_copies(
-  on_north: [Correction],
-  on_south: [Correction],
-  reviews: [Correction] = [],
+  on_north: [Change],
+  on_south: [Change],
+  corrections: [Change] = [],
 ) -> List<Text> {
-  var reviewed = Corrections {}, ruled = Rulings {}
-  reviewed.by_ballot["1"] = reviews
-  ruled.by_copy[north] = on_north
-  ruled.by_copy[south] = on_south
-  decide([north, south, south], reviewed, ruled)
+  var all_corrections = Corrections {}, all_rulings = Rulings {}
+  all_corrections.by_ballot["1"] = corrections
+  all_rulings.by_copy[north] = on_north
+  all_rulings.by_copy[south] = on_south
+  decide([north, south, south], all_corrections, all_rulings)
 }
 
 test "the first copy that's ruled count stands, and the others' rulings aren't applied" {
@@ -132,10 +132,10 @@ test "the first copy that's ruled count stands, and the others' rulings aren't a
 }
 
 test "the standing copy is held until its own rulings overrule every correction" {
-  reviews: List<Correction> = [:hold, :mark(box(2, 2))]
-  expect rule_on_copies([:count], [:invalid], reviews)[..2]
+  corrections: List<Change> = [:hold, :mark(box(2, 2))]
+  expect rule_on_copies([:count], [:invalid], corrections)[..2]
     == ["held duplicate_id ruling", "invalid superseded ruling"]
-  expect rule_on_copies([:count, :mark(box(2, 2))], [], reviews)[0]
+  expect rule_on_copies([:count, :mark(box(2, 2))], [], corrections)[0]
     == "exported B C reviewer_mark ruling"
 }
 

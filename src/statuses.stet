@@ -1,23 +1,27 @@
 // What became of each correction and each ruling.
-import ./corrections { Correction, Corrections, Entry }
+import ./changes { Change }
+import ./corrections { Corrections, Entry }
 import ./rulings { Rulings }
 import ./settling { Decision }
 
 pub type Status = applied | overruled | unused
 
-fn status_of_correction(review: Correction, decision: Decision) -> Status {
-  if decision.overruled.has(review) { return :overruled }
+fn status_of_correction(correction: Change, decision: Decision) -> Status {
+  if decision.overruled.has(correction) { return :overruled }
 
-  holds_ballot = review is :hold and decision.verdict.reasons.has(:reviewer_hold)
+  holds_ballot = correction is :hold and decision.verdict.reasons.has(:reviewer_hold)
   if decision.is_set_aside and not holds_ballot { :unused } else { :applied }
 }
 
 // Finds the copy that stands. If none does, a correction still waits on any copy that's held.
-fn corrected_copies(reviewed: Corrections, decisions: [Decision]) -> Map<Text, Int> {
+fn corrected_copies(all_corrections: Corrections, decisions: [Decision]) -> Map<Text, Int> {
   var positions = Map<Text, Int>()
   for at, decision in decisions {
     id = decision.ballot.id
-    if not reviewed.by_ballot.has(id) or decision.verdict.reasons.has(:superseded) { continue }
+    if not all_corrections.by_ballot.has(id) or decision.verdict.reasons.has(:superseded) {
+      continue
+    }
+
     if not positions.has(id) or decision.verdict.outcome is :held { positions[id] = at }
   }
 
@@ -26,18 +30,18 @@ fn corrected_copies(reviewed: Corrections, decisions: [Decision]) -> Map<Text, I
 
 // Visits each correction and then each ruling, in the order that they were read.
 pub fn for_each(
-  reviewed: Corrections,
-  ruled: Rulings,
+  all_corrections: Corrections,
+  all_rulings: Rulings,
   decisions: [Decision],
   visit: fn(Entry, Status),
 ) {
-  positions = corrected_copies(reviewed, decisions)
-  for entry in reviewed.entries {
+  positions = corrected_copies(all_corrections, decisions)
+  for entry in all_corrections.entries {
     visit(entry, status_of_correction(entry.change, decisions[positions[entry.ballot_id]]))
   }
 
   // If any of the copies that a ruling matches stands, the first one does.
-  for ruling in ruled.rows {
+  for ruling in all_rulings.rows {
     visit(ruling.entry, if decisions[ruling.first_match].is_set_aside { :unused } else { :applied })
   }
 }
