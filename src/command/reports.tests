@@ -1,7 +1,7 @@
 // The reconciliation, the table of rules, and the private lists of exceptions and discards.
 import server/scenarios { run_command, write_file }
 import ../ballots
-import ../main { ballot_header, lines_of, paper, with_tool, write_ballots }
+import ../main { ballot_header, lines_of, paper, rows_of, with_tool, write_ballots }
 import ../samples { contest_json }
 
 test "each batch is reconciled" with scenarios {
@@ -43,6 +43,37 @@ test "the table shows how many ballots each rule affected" with scenarios {
       "withdrawal,skip,1,1,0,0,0,1",
       "order_of_rules,,1,0,0,0,1,0",
       "no_preference_left,,1,0,0,1,0,0",
+    ]
+  })
+}
+
+test "the table of rules says what each reason means" with scenarios {
+  with_tool(() => {
+    _ = run_command("contest.json paper.csv --max-choices 1 --out out")
+    expect rows_of("out/rules.csv").map(row => "{row.cut(',').0}: {row.split(',').list()[8]}") == [
+      "reason: meaning",
+      "tie: several candidates share a rank",
+      "skipped_rank: a rank is empty and a later one is marked",
+      "two_skipped_ranks: two or more ranks in a row are skipped",
+      "repeated_name: a candidate who is already ranked is marked again",
+      "withdrawal: a withdrawn candidate is marked",
+      "order_of_rules: the result depends on which rule goes first",
+      "no_preference_left: the rules discarded every mark",
+      "duplicate_id: another ballot has the same identifier",
+      "unknown_layout: the contest has no such layout",
+      "wrong_shape: the grid doesn't have its layout's rows and ranks",
+      "unclear_mark: a box is neither clearly marked nor empty",
+      "reviewer_mark: a reviewer added or confirmed a mark",
+      "reviewer_erase: a reviewer erased a mark",
+      "reviewer_layout: a reviewer set the layout",
+      "reviewer_invalid: a reviewer ruled the ballot invalid",
+      "reviewer_hold: a reviewer held the ballot",
+      "corrections_conflict: the corrections contradict each other",
+      "correction_misfit: a correction is outside the grid or erases an empty box",
+      "reviewer_grid: a ruling replaced the grid",
+      "superseded: another ballot with the same identifier stands",
+      "ruling: a ruling of the returning officer matches the ballot",
+      "max_choices: the ranking has more preferences than --max-choices allows",
     ]
   })
 }
