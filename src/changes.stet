@@ -5,18 +5,6 @@ import ./verdict { Reason }
 
 pub type Change = mark(Mark) | erase(Mark) | layout(Text) | invalid | hold | grid(Grid) | count
 
-pub fn Change.action(self) -> Str {
-  match self {
-    :mark(_) => "mark"
-    :erase(_) => "erase"
-    :layout(_) => "layout"
-    :invalid => "invalid"
-    :hold => "hold"
-    :grid(_) => "grid"
-    :count => "count"
-  }
-}
-
 pub fn Change.reason(self) -> Reason? {
   match self {
     :mark(_) => :reviewer_mark

@@ -1,3 +1,4 @@
+import ./grid { Mark }
 import ./input { BadInput }
 
 fn parse_rows(rows: Str) -> Corrections {

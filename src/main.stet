@@ -90,7 +90,7 @@ fn run(options: Options) -> u8 {
   all_rulings = read_rulings(options.rulings, entered)
   decisions =
     settling.settle_all(election, entered, all_corrections, all_rulings, options.max_choices)
-  candidate_column.check(election, all_rulings.rows, decisions)
+  candidate_column.check(election, all_rulings.entries, decisions)
   var counts = reconciliation.reconcile(decisions)
   if options.manifest is some(file) {
     counts = read_input(file, text => reconciliation.with_manifest(counts, manifest.parse(text)))

@@ -158,8 +158,8 @@ pub fn decisions_csv(
 ) -> Text {
   spreadsheet(["file", "line", "ballot", "action", "by", "status"], out => {
     statuses.for_each(all_corrections, all_rulings, decisions, (entry, status) => {
-      action = entry.change.action()
-      out.write_row([entry.file, "{entry.line}", entry.ballot_id, action, entry.by, status.name])
+      line = "{entry.line}"
+      out.write_row([entry.file, line, entry.ballot_id, entry.kind.name, entry.by, status.name])
     })
   })
 }

@@ -59,7 +59,7 @@ pub fn save(
   }
 
   // No ruling that's applied names one candidate and changes another's box.
-  proved require every ruling in all_rulings.rows {
+  proved require every ruling in all_rulings.entries {
     decisions.get(ruling.first_match) is some(decision)
       and candidate_column.changes_only_named_box(contest, ruling, decision)
   }

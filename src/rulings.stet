@@ -2,7 +2,7 @@
 import csv
 import ./ballots { Ballot }
 import ./changes { Change }
-import ./corrections { Entry }
+import ./entries { Entry }
 import ./input { Sheet, mistake_at }
 
 // One row of a file of rulings.
@@ -14,7 +14,7 @@ pub data Ruling {
 
 pub data Rulings {
   by_copy: Map<Ballot, List<Change>> = Map(),  // copies that are alike share their rulings
-  rows: List<Ruling> = [],
+  entries: List<Ruling> = [],
 }
 
 pub fn Rulings.of(self, ballot: Ballot) -> [Change] {
@@ -57,8 +57,6 @@ pub fn in_force(corrections: [Change], rulings: [Change]) -> List<Change> {
   corrections.filter(correction => not overrule(rulings, correction)) + rulings
 }
 
-const actions: [Str] = ["mark", "erase", "layout", "invalid", "grid", "count"]
-const detail_columns: [Str] = ["row", "rank", "layout", "grid"]
 const matching_columns: [Str] = ["ballot", "batch", "entered_layout", "entered_grid"]
 
 // A cell for each of the matching columns. An empty one fits any ballot.
@@ -139,16 +137,15 @@ pub fn Rulings.add_file(edit self, file: Str, text: Str, edit finder: Finder) {
   while sheet.next() {
     if sheet.cell("action").is_empty() { continue }
     found = finder.match_row(sheet)
-    change = corrections.parse_row(sheet, actions, detail_columns)
-    by = sheet.required("by")
     ballot = finder.ballots[found.first]
-    @by_copy.get_or_insert(ballot, []).push_unique(change)
-    entry = Entry { file, line: sheet.line(), ballot_id: ballot.id, change, by }
-    @rows.push(Ruling { entry, first_match: found.first, candidate: sheet.cell("candidate") })
-    if change is :invalid {
+    entry = Entry.parse(sheet, :ruling, file, ballot.id)
+    @by_copy.get_or_insert(ballot, []).push_unique(entry.change)
+    if entry.change is :invalid {
       started = Voiding { first_line: entry.line, copies: found.count }
       voidings.get_or_insert(found.first, started).rows += 1
     }
+
+    @entries.push(Ruling { entry, first_match: found.first, candidate: sheet.cell("candidate") })
   }
 
   // With fewer rows than copies, the officer may have meant to leave the voter one.

@@ -1,6 +1,7 @@
 // What became of each correction and each ruling.
 import ./changes { Change }
-import ./corrections { Corrections, Entry }
+import ./corrections { Corrections }
+import ./entries { Entry }
 import ./rulings { Rulings }
 import ./settling { Decision }
 
@@ -41,7 +42,7 @@ pub fn for_each(
   }
 
   // If any of the copies that a ruling matches stands, the first one does.
-  for ruling in all_rulings.rows {
+  for ruling in all_rulings.entries {
     visit(ruling.entry, if decisions[ruling.first_match].is_set_aside { :unused } else { :applied })
   }
 }
