@@ -1,7 +1,7 @@
 import csv
 import ./input { BadInput }
 
-const header = "batch,ballot,layout,grid\n"
+const ballot_header = "batch,ballot,layout,grid\n"
 
 test "a spreadsheet's export is read" {
   expect parse("\u{feff}Grid,Note, Batch,Ballot,Layout\r\nx./.x,\"a, b\",north, 007 ,A\r\n,,,,\r\n")
@@ -9,15 +9,18 @@ test "a spreadsheet's export is read" {
 }
 
 test "a ballot with no layout or grid is still received" {
-  expect parse("{header}north,1,,\n") == [Ballot { batch: "north", id: "1", layout: "", grid: "" }]
+  expect parse("{ballot_header}north,1,,\n")
+    == [Ballot { batch: "north", id: "1", layout: "", grid: "" }]
 }
 
 test "a file is refused if its ballots can't be told apart" {
   expect parse("") fails BadInput { message: `there's no "batch" column` }
   expect parse("batch,ballot,layout\n") fails BadInput { message: `there's no "grid" column` }
-  expect parse("{header}north,,A,x\n") fails BadInput { message: "line 2: ballot is empty" }
-  expect parse("{header},1,A,x\n") fails BadInput { message: "line 2: batch is empty" }
-  expect parse(each("{header}north,1,A\n", "{header}north,1,A,\"x\n")) fails BadInput { .. }
+  expect parse("{ballot_header}north,,A,x\n") fails BadInput { message: "line 2: ballot is empty" }
+  expect parse("{ballot_header},1,A,x\n") fails BadInput { message: "line 2: batch is empty" }
+  expect parse(
+    each("{ballot_header}north,1,A\n", "{ballot_header}north,1,A,\"x\n")
+  ) fails BadInput { .. }
 }
 
 test "a file is refused if two columns could be the grid" {
@@ -31,7 +34,7 @@ type Odd = Int where 0 <= it < 6
 const odd_cells: List<Text> = ["1", "a,b", `"`, "two\u{2028}lines", "é", "x./.x"]
 
 test "no ballot is lost or changed, whatever its line holds" (rows: List<[Odd; 4]>) {
-  var text: Text = header
+  var text: Text = ballot_header
   for row in rows {
     csv.add_exact_row(edit text, row.map(at => odd_cells[at]), ',')
   }
@@ -59,7 +62,7 @@ test "whichever cells are ditto marks, each line is a ballot or the file is refu
 data Export { positions: [u8; 4], has_byte_order_mark: Bool, is_capitalized: Bool, is_spaced: Bool }
 
 fn Export.text(self, id: Str) -> Text {
-  names = if @is_capitalized { header.upper_ascii() } else { header }
+  names = if @is_capitalized { ballot_header.upper_ascii() } else { ballot_header }
   columns = [0, 1, 2, 3].sorted_by(at => @positions[at])
   var text: Text = if @has_byte_order_mark { "\u{feff}" } else { "" }
   for line in "{names}north,{id},A,x".lines() {

@@ -61,6 +61,14 @@ test "a line break in any heading or cell is refused, on the line where its row 
   }
 }
 
+test "a header's line break is reported before its repeated column, on the header's own line" {
+  expect rows_in("\n\na,a\n") fails BadInput {
+    message: "two columns have the same name, on line 3",
+  }
+
+  expect rows_in("\n\na,a,\"\n\"\n") fails BadInput { message: "line 3: {line_break_message}" }
+}
+
 test "whatever is dropped around a cell is dropped around a heading, in either header" {
   for code in 0..=0xffff {
     symbol = Char.of(u32(code)) else continue

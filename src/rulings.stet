@@ -131,8 +131,10 @@ fn Finder.match_row(edit self, sheet: Sheet) -> Matches {
 // One file's `invalid` rows for a ballot and the copies that are like it.
 data Voiding { first_line: Int, copies: Int, rows: Int = 0 }
 
+pub const needed_columns: List<Text> = ["ballot", "action", "by"]
+
 pub fn Rulings.add_file(edit self, file: Str, text: Str, edit finder: Finder) {
-  var sheet = Sheet.open(text, ["ballot", "action", "by"])
+  var sheet = Sheet.open(text, needed_columns)
   var voidings = Map<Int, Voiding>()  // by the position of the first copy
   while sheet.next() {
     if sheet.cell("action").is_empty() { continue }
