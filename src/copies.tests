@@ -2,10 +2,10 @@
 import ./contest { Candidate, Contest }
 import ./corrections { Corrections }
 import ./input { BadInput }
+import ./matching { Finder }
 import ./rankings
 import ./reconciliation
 import ./reports
-import ./rulings { Finder }
 import ./samples { ballot, sample_contest }
 import ./settling { Decision }
 import ./verdict { Outcome }

@@ -8,11 +8,12 @@ import ./contest
 import ./corrections { Corrections }
 import ./input { BadInput, bad_input }
 import ./manifest
+import ./matching { Finder }
 import ./candidate_column
 import ./reconciliation
 import ./reports
 import ./results
-import ./rulings { Finder, Rulings }
+import ./rulings { Rulings }
 import ./settling
 
 table Exit    | code: u8 {

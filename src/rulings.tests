@@ -1,3 +1,4 @@
+import csv
 import unicode
 import ./corrections { Corrections }
 import ./grid { Grid, Mark }
