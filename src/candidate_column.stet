@@ -1,7 +1,7 @@
 // The candidate that a ruling on a box names, who has to be the one that's printed beside it.
 import csv
 import ./contest { Contest }
-import ./input { bad_input }
+import ./input { mistake_at }
 import ./rulings { Ruling }
 import ./settling { Decision }
 
@@ -16,7 +16,7 @@ pub spec fn changes_only_named_box(contest: Contest, ruling: Ruling, decision: D
 }
 
 // Says what's wrong with a ruling's `candidate`, if anything.
-fn mistake_in(contest: Contest, ruling: Ruling, decision: Decision) -> Text? {
+fn problem_with(contest: Contest, ruling: Ruling, decision: Decision) -> Text? {
   claim (result is none) == changes_only_named_box(contest, ruling, decision)
 
   if decision.is_set_aside or ruling.candidate.is_empty() { return none }
@@ -46,8 +46,8 @@ pub fn check(contest: Contest, rulings: [Ruling], decisions: [Decision]) {
   }
 
   for ruling in rulings {
-    if mistake_in(contest, ruling, decisions[ruling.first_match]) is some(message) {
-      fail bad_input("{ruling.entry.file}: line {ruling.entry.line}: {message}")
+    if problem_with(contest, ruling, decisions[ruling.first_match]) is some(message) {
+      fail mistake_at(ruling.entry.line, message).in_file(ruling.entry.file)
     }
   }
 }

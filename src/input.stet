@@ -9,6 +9,8 @@ pub fn bad_input(take message: Text) -> BadInput { BadInput { message } }
 
 pub fn mistake_at(line: Int, message: Str) -> BadInput { bad_input("line {line}: {message}") }
 
+pub fn BadInput.in_file(self, file: Str) -> BadInput { bad_input("{file}: {@message}") }
+
 // The header of a file that was joined to another may still have its byte-order mark.
 fn trim_heading(heading: Str) -> Str { unicode.trim(heading.trim_prefix("\u{feff}")) }
 

@@ -10,7 +10,8 @@ import ./input { BadInput, bad_input }
 import ./manifest
 import ./matching { Finder }
 import ./candidate_column
-import ./reconciliation
+import ./reading { Rules }
+import ./reconciliation { Reconciliation }
 import ./reports
 import ./results
 import ./rulings { Rulings }
@@ -45,7 +46,7 @@ Options is cli.Cli {
 
 fn read_input<T: Owned>(file: cli.File, parse: fn(Str) -> T fails BadInput) -> T {
   text = io.read_text(file.path()) catch e { fail bad_input("{e.unquoted()}") }
-  parse(text) catch e { fail bad_input("{file}: {e.message}") }
+  parse(text) catch e { fail e.in_file("{file}") }
 }
 
 fn read_corrections(files: [cli.File], entered: [Ballot]) -> Corrections {
@@ -65,6 +66,13 @@ fn read_rulings(files: [cli.File], entered: [Ballot]) -> Rulings {
   }
 
   all_rulings
+}
+
+// A misspelled batch is refused, or a later one's copies would stand in place of its own.
+fn check_preferred_batches(rules: Rules, counts: Reconciliation) {
+  if rules.preferred_batches.first_where(name => not counts.batches.has(name)) is some(name) {
+    fail bad_input("preferred_batches has \"{name}\", which isn't a batch")
+  }
 }
 
 fn report(exit: Exit, message: Str) -> u8 {
@@ -97,11 +105,7 @@ fn run(options: Options) -> u8 {
     counts = read_input(file, text => reconciliation.with_manifest(counts, manifest.parse(text)))
   }
 
-  // A misspelled batch is refused, or a later one's copies would stand in place of its own.
-  if election.rules.preferred_batches.first_where(name => not counts.batches.has(name))
-      is some(name) {
-    fail bad_input("{options.contest}: preferred_batches has \"{name}\", which isn't a batch")
-  }
+  check_preferred_batches(election.rules, counts) catch e { fail e.in_file("{options.contest}") }
 
   results.save(
     options.out.path(),
