@@ -1,13 +1,13 @@
 // Compares whole contests with a plain model of README.md's rules for rulings and copies.
 import ./contest { Candidate, Contest }
-import ./corrections { Corrections }
 import ./input { BadInput }
+import ./job { Job }
 import ./matching { Finder }
 import ./rankings
 import ./reconciliation
 import ./reports
-import ./samples { ballot, sample_contest }
-import ./settling { Decision }
+import ./samples { ballot, sample_contest, sample_job }
+import ./settling
 import ./verdict { Outcome }
 
 // Few values are used, so that copies, corrections and rulings often meet.
@@ -140,12 +140,12 @@ fn World.expected(self, election: Contest, at: Int) -> (Outcome, List<Candidate>
     edited.grid = edited.grid[..deed.offset] + symbol + edited.grid[deed.offset + 1..]
   }
 
-  decision = settling.settle_all(election, [edited], Corrections {}, Rulings {})[0]
+  decision = settling.settle_all(Job { ..sample_job([edited]), contest: election })[0]
   (decision.verdict.outcome, decision.ranking)
 }
 
 // Each ruling is written on `repeats` rows.
-fn World.run(self, election: Contest, repeats: Size) -> List<Decision> {
+fn World.job(self, election: Contest, repeats: Size) -> Job {
   var correction_rows = "ballot,action,row,rank,layout,note\n"
   for (id, deed) in @allowed_corrections() {
     correction_rows.add("{id.name},{deed.action},{deed.details}\n")
@@ -159,11 +159,11 @@ fn World.run(self, election: Contest, repeats: Size) -> List<Decision> {
     }
   }
 
-  received = @cast().map(vote => vote.ballot())
-  var all_corrections = Corrections {}, all_rulings = Rulings {}, finder = Finder(received)
-  all_corrections.add_file("corrections.csv", correction_rows, Set.of(["one", "two", "three"]))
-  all_rulings.add_file("rulings.csv", ruling_rows, edit finder)
-  settling.settle_all(election, received, all_corrections, all_rulings)
+  var job = Job { ..sample_job(@cast().map(vote => vote.ballot())), contest: election }
+  var finder = Finder(job.ballots)
+  job.corrections.add_file("corrections.csv", correction_rows, Set.of(["one", "two", "three"]))
+  job.rulings.add_file("rulings.csv", ruling_rows, edit finder)
+  job
 }
 
 test "rulings and copies match the model, in any order, and add up" (worlds: List<World>) {
@@ -173,11 +173,12 @@ test "rulings and copies match the model, in any order, and add up" (worlds: Lis
       world.preferred.filter_map(batch => batch).map(batch => copy batch.name)
     var repeats = 1
     if world.lacks_invalid_rows() {
-      expect world.run(election, repeats) fails BadInput { .. }
+      expect world.job(election, repeats) fails BadInput { .. }
       repeats = world.cast().size
     }
 
-    decisions = world.run(election, repeats)
+    job = world.job(election, repeats)
+    decisions = settling.settle_all(job)
     for at, decision in decisions {
       expect (decision.verdict.outcome, decision.ranking) == world.expected(election, at)
     }
@@ -192,9 +193,10 @@ test "rulings and copies match the model, in any order, and add up" (worlds: Lis
       if edit vote is some(cast) { cast.deeds.reverse() }
     }
 
-    again = reordered.run(election, repeats)
+    reordered_job = reordered.job(election, repeats)
+    again = settling.settle_all(reordered_job)
     expect reconciliation.reconcile(again) == counts
-    expect reports.rules_csv(election.rules, again) == reports.rules_csv(election.rules, decisions)
+    expect reports.rules_csv(reordered_job, again) == reports.rules_csv(job, decisions)
     expect rankings.group(again.map(each => each.ranking))
       == rankings.group(decisions.map(each => each.ranking))
   }

@@ -7,13 +7,14 @@ import ./choices { MaxChoices }
 import ./contest
 import ./corrections { Corrections }
 import ./input { BadInput, bad_input }
+import ./job { Job }
 import ./manifest
 import ./matching { Finder }
 import ./candidate_column
 import ./reading { Rules }
 import ./reconciliation { Reconciliation }
 import ./reports
-import ./results
+import ./results { Results }
 import ./rulings { Rulings }
 import ./settling
 
@@ -68,6 +69,24 @@ fn read_rulings(files: [cli.File], entered: [Ballot]) -> Rulings {
   all_rulings
 }
 
+fn read_job(options: Options) -> Job {
+  claim if succeeds { result.max_choices == options.max_choices }
+
+  election = read_input(options.contest, text => contest.parse(text))
+  var entered = List<Ballot>()
+  for file in options.ballots { entered += read_input(file, text => ballots.parse(text)) }
+
+  all_corrections = read_corrections(options.corrections, entered)
+  all_rulings = read_rulings(options.rulings, entered)
+  Job {
+    contest: election,
+    ballots: entered,
+    corrections: all_corrections,
+    rulings: all_rulings,
+    max_choices: options.max_choices,
+  }
+}
+
 // A misspelled batch is refused, or a later one's copies would stand in place of its own.
 fn check_preferred_batches(rules: Rules, counts: Reconciliation) {
   if rules.preferred_batches.first_where(name => not counts.batches.has(name)) is some(name) {
@@ -80,48 +99,35 @@ fn report(exit: Exit, message: Str) -> u8 {
 }
 
 fn run(options: Options) -> u8 {
-  claim before results.save(_, _, saved, _, _, _, _) {
-    last settling.settle_all returned settled and identical(saved, settled)
+  // What's saved is what was settled, with the limit that the user gave.
+  claim before settling.settle_all(job) { job.max_choices == options.max_choices }
+  claim before results.save(_, saved) {
+    last settling.settle_all(saved.job) returned settled and identical(saved.decisions, settled)
   }
-
-  claim before settling.settle_all(_, _, _, _, limit) { limit == options.max_choices }
 
   // Exit code 0 says that the results were saved, and that no ballot is held.
   claim if succeeds and result == 0 {
-    any results.save(_, _, _, counts, _, _, _) returned _ { counts.total.held == 0 }
+    any results.save(_, saved) returned _ { saved.counts.total.held == 0 }
   }
 
-  election = read_input(options.contest, text => contest.parse(text))
-  var entered = List<Ballot>()
-  for file in options.ballots { entered += read_input(file, text => ballots.parse(text)) }
-
-  all_corrections = read_corrections(options.corrections, entered)
-  all_rulings = read_rulings(options.rulings, entered)
-  decisions =
-    settling.settle_all(election, entered, all_corrections, all_rulings, options.max_choices)
-  candidate_column.check(election, all_rulings.entries, decisions)
+  job = read_job(options)
+  decisions = settling.settle_all(job)
+  candidate_column.check(job.contest, job.rulings.entries, decisions)
   var counts = reconciliation.reconcile(decisions)
   if options.manifest is some(file) {
     counts = read_input(file, text => reconciliation.with_manifest(counts, manifest.parse(text)))
   }
 
-  check_preferred_batches(election.rules, counts) catch e { fail e.in_file("{options.contest}") }
+  check_preferred_batches(job.contest.rules, counts) catch e { fail e.in_file("{options.contest}") }
 
-  results.save(
-    options.out.path(),
-    election,
-    decisions,
-    counts,
-    all_corrections,
-    all_rulings,
-    options.max_choices,
-  ) catch e {
+  found = Results { job, decisions, counts }
+  results.save(options.out.path(), found) catch e {
     why = if e.code == "exists" { "it already exists, so name a new folder" } else { "{e}" }
     return report(:not_saved, "can't save {options.out}: {why}")
   }
 
-  Console.print(reports.summary(counts).trim_end())
-  if counts.total.held > 0 { Exit.some_held.code } else { Exit.all_settled.code }
+  Console.print(reports.summary(found.counts).trim_end())
+  if found.counts.total.held > 0 { Exit.some_held.code } else { Exit.all_settled.code }
 }
 
 fn main() -> u8 {

@@ -102,7 +102,7 @@ fn csv_row(contest: Contest, each: Group, choices: Int) -> List<Text> {
   cells
 }
 
-pub fn to_csv(contest: Contest, groups: [Group], max_choices: MaxChoices? = none) -> Text {
+pub fn to_csv(contest: Contest, groups: [Group], max_choices: MaxChoices?) -> Text {
   // A CSV reader finds a header, and then one row for each group, whatever is in the names.
   claim csv.rows(result, ',').size == groups.size + 1
   claim every at, each in groups { is_csv_row(csv.rows(result, ',')[at + 1], contest, each) }

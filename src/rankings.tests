@@ -6,7 +6,7 @@ fn grouped(rankings: [List<Int>]) -> List<Group> {
 
 test "equal rankings are counted together, commonest first" {
   groups = grouped([[2], [1, 0, 2], [1], [1, 0, 2]])
-  expect to_csv(sample_contest(), groups).lines() == [
+  expect to_csv(sample_contest(), groups, none).lines() == [
     "ballots,choice_1,choice_2,choice_3",
     "2,Ben Lindqvist,Amara Okafor,Chloé Martin",
     "1,Ben Lindqvist,,",
@@ -30,6 +30,6 @@ test "equal rankings are counted together, commonest first" {
 
 test "a name's quotes and commas don't break either format" {
   odd = Contest { ..sample_contest(), title: "T", names: [`Jo "JJ" Li, Jr.`], withdrawn: [] }
-  expect to_csv(odd, grouped([[0]])).lines()[1] == `1,"Jo ""JJ"" Li, Jr."`
+  expect to_csv(odd, grouped([[0]]), none).lines()[1] == `1,"Jo ""JJ"" Li, Jr."`
   expect to_blt(odd, []) == "1 1\n0\n\"Jo 'JJ' Li, Jr.\"\n\"T\"\n"
 }

@@ -1,10 +1,9 @@
 import ./choices { MaxChoices }
 import ./changes { Change }
-import ./corrections { Corrections }
 import ./grid { Mark }
+import ./job { Job }
 import ./reading { Rules }
-import ./rulings { Rulings }
-import ./samples { ballot, sample_contest }
+import ./samples { ballot, sample_job }
 
 // Few values are used, so that identifiers, batches and corrections often collide.
 type Small = Int where 0 <= it <= 3
@@ -46,17 +45,17 @@ test "ballots and marks add up under any rules and corrections" (
   rules: Rules,
   entries: List<Entry>,
 ) {
-  var election = sample_contest(), all_corrections = Corrections {}
-  election.rules = rules
+  received = entries.map(entry => ballot("{entry.id}", "web", entry.grid(), "{entry.batch}"))
+  var job = sample_job(received)
+  job.contest.rules = rules
   for entry in entries {
     for correction in [entry.first, entry.second] {
       given = correction else continue
-      all_corrections.by_ballot.get_or_insert("{entry.id}", []).push(given.change())
+      job.corrections.by_ballot.get_or_insert("{entry.id}", []).push(given.change())
     }
   }
 
-  received = entries.map(entry => ballot("{entry.id}", "web", entry.grid(), "{entry.batch}"))
-  decisions = settling.settle_all(election, received, all_corrections, Rulings {})
+  decisions = settling.settle_all(job)
   counts = reconcile(decisions)
   for batch, tally in counts.batches {
     own = received.filter(each => each.batch == batch)
@@ -71,7 +70,7 @@ test "ballots and marks add up under any rules and corrections" (
 
   // A limit only moves the marks that it cuts off from exported to discarded.
   for count in 1..=3 {
-    cut = settling.settle_all(election, received, all_corrections, Rulings {}, MaxChoices { count })
+    cut = settling.settle_all(Job { ..job, max_choices: MaxChoices { count } })
     for at, whole in decisions {
       expect cut[at].verdict.outcome == whole.verdict.outcome
       expect cut[at].ranking == whole.ranking.first_items(count)
@@ -86,8 +85,8 @@ test "ballots and marks add up under any rules and corrections" (
   }
 
   // The order of the corrections makes no difference.
-  for id in all_corrections.by_ballot.keys() { all_corrections.by_ballot[id].reverse() }
-  again = settling.settle_all(election, received, all_corrections, Rulings {})
+  for id in job.corrections.by_ballot.keys() { job.corrections.by_ballot[id].reverse() }
+  again = settling.settle_all(job)
   expect reconcile(again) == counts
   expect again.map(each => each.ranking) == decisions.map(each => each.ranking)
 }

@@ -1,12 +1,10 @@
 // The reports that people read.
 import csv
 import unicode
-import ./choices { MaxChoices }
 import ./contest { Contest }
-import ./corrections { Corrections }
+import ./job { Job }
 import ./reading { Fault, Rules }
 import ./reconciliation { Reconciliation, Tally }
-import ./rulings { Rulings }
 import ./settling { Decision }
 import ./statuses
 import ./verdict { Reason }
@@ -72,17 +70,17 @@ fn contest_rule(rules: Rules, reason: Reason) -> Text {
 }
 
 // A ballot is counted under every reason that affected it, so the rows can overlap.
-pub fn rules_csv(rules: Rules, decisions: [Decision], max_choices: MaxChoices? = none) -> Text {
+pub fn rules_csv(job: Job, decisions: [Decision]) -> Text {
   header: List<Text> = [
     "reason", "contest_rule", "ballots", "exported", "blank", "invalid", "held", "marks_discarded",
     "meaning",
   ]
   spreadsheet(header, out => {
     for reason in Reason.all {
-      if reason is :max_choices and max_choices is none { continue }
+      if reason is :max_choices and job.max_choices is none { continue }
       effect = reconciliation.effect_of(reason, decisions)
       out.write_cell(reason.name)
-      out.write_cell(contest_rule(rules, reason))
+      out.write_cell(contest_rule(job.contest.rules, reason))
       for cell in ballot_cells(effect.ballots) { out.write_cell(cell) }
       out.write_cell("{effect.marks_discarded}")
       out.write_cell(reason.meaning)
@@ -151,13 +149,9 @@ pub fn held_csv(contest: Contest, decisions: [Decision]) -> Text {
   })
 }
 
-pub fn decisions_csv(
-  all_corrections: Corrections,
-  all_rulings: Rulings,
-  decisions: [Decision],
-) -> Text {
+pub fn decisions_csv(job: Job, decisions: [Decision]) -> Text {
   spreadsheet(["file", "line", "ballot", "action", "by", "status"], out => {
-    statuses.for_each(all_corrections, all_rulings, decisions, (entry, status) => {
+    statuses.for_each(job, decisions, (entry, status) => {
       line = "{entry.line}"
       out.write_row([entry.file, line, entry.ballot_id, entry.kind.name, entry.by, status.name])
     })

@@ -6,8 +6,8 @@ import ./changes {
 import ./choices { MaxChoices }
 import ./contest { Candidate, Contest }
 import ./copies { Standing }
-import ./corrections { Corrections }
 import ./grid { Grid, Mark }
+import ./job { Job }
 import ./promises { Paper }
 import ./reading { Fault }
 import ./rulings { Rulings, in_force, is_overruled, overrule }
@@ -336,65 +336,44 @@ pub proof fn labels_are_ignored(
   claim one.shortened(max_choices).ranking == other.shortened(max_choices).ranking
 }
 
-pub fn settle_all(
-  contest: Contest,
-  ballots: [Ballot],
-  all_corrections: Corrections,
-  all_rulings: Rulings,
-  max_choices: MaxChoices? = none,
-) -> List<Decision> {
-  claim result.size == ballots.size
-  claim every i, ballot in ballots {
-    standing = copies.standings(ballots, all_rulings, contest.rules.preferred_batches)[i]
+pub fn settle_all(job: Job) -> List<Decision> {
+  claim result.size == job.ballots.size
+  claim every i, ballot in job.ballots {
+    standing = copies.standings(job.ballots, job.rulings, job.contest.rules.preferred_batches)[i]
+    corrections = job.corrections.of(ballot.id)
     result[i]
-      == settle_with_rulings(
-        contest,
-        ballot,
-        all_corrections.of(ballot.id),
-        all_rulings.of(ballot),
-        standing,
-      ).shortened(max_choices)
+      == settle_with_rulings(job.contest, ballot, corrections, job.rulings.of(ballot), standing)
+        .shortened(job.max_choices)
   }
 
-  claim if max_choices is some(limit) {
+  claim if job.max_choices is some(limit) {
     every decision in result { decision.ranking.size <= limit.count }
   }
 
   // Nobody's vote is counted twice.
-  claim every i in 0..ballots.size {
+  claim every i in 0..job.ballots.size {
     every j in 0..i {
       if result[i].verdict.outcome is :exported and result[j].verdict.outcome is :exported {
-        ballots[i].id != ballots[j].id
+        job.ballots[i].id != job.ballots[j].id
       }
     }
   }
 
-  standings = copies.standings(ballots, all_rulings, contest.rules.preferred_batches)
-  List.filled_by(ballots.size, at => {
-    ballot = ballots[at]
-    settle_with_rulings(
-      contest,
-      ballot,
-      all_corrections.of(ballot.id),
-      all_rulings.of(ballot),
-      standings[at],
-    ).shortened(max_choices)
+  standings = copies.standings(job.ballots, job.rulings, job.contest.rules.preferred_batches)
+  List.filled_by(job.ballots.size, at => {
+    ballot = job.ballots[at]
+    corrections = job.corrections.of(ballot.id)
+    settle_with_rulings(job.contest, ballot, corrections, job.rulings.of(ballot), standings[at])
+      .shortened(job.max_choices)
   })
 }
 
 // A limit changes no ballot's outcome, and costs a voter only the preferences that don't fit.
-pub proof fn limit_only_shortens(
-  contest: Contest,
-  ballots: [Ballot],
-  all_corrections: Corrections,
-  all_rulings: Rulings,
-  limit: MaxChoices,
-  at: Size,
-) {
-  require at < ballots.size
+pub proof fn limit_only_shortens(job: Job, limit: MaxChoices, at: Size) {
+  require at < job.ballots.size
 
-  spec whole = settle_all(contest, ballots, all_corrections, all_rulings, none)[at]
-  spec short = settle_all(contest, ballots, all_corrections, all_rulings, limit)[at]
+  spec whole = settle_all(Job { ..job, max_choices: none })[at]
+  spec short = settle_all(Job { ..job, max_choices: limit })[at]
   claim short.verdict.outcome == whole.verdict.outcome
   claim short.ranking.is_prefix_of(whole.ranking)
   claim short.ranking.size == min(whole.ranking.size, limit.count)
@@ -408,22 +387,14 @@ pub proof fn limit_only_shortens(
 }
 
 // No change to the rulings on other identifiers can affect a ballot.
-pub proof fn other_rulings_are_ignored(
-  contest: Contest,
-  ballots: [Ballot],
-  all_corrections: Corrections,
-  all_rulings: Rulings,
-  revised: Rulings,
-  max_choices: MaxChoices?,
-  at: Size,
-) {
-  require at < ballots.size
-  require every ballot in ballots {
-    ballot.id != ballots[at].id or all_rulings.of(ballot) == revised.of(ballot)
+pub proof fn other_rulings_are_ignored(job: Job, revised: Rulings, at: Size) {
+  require at < job.ballots.size
+  require every ballot in job.ballots {
+    ballot.id != job.ballots[at].id or job.rulings.of(ballot) == revised.of(ballot)
   }
 
-  claim settle_all(contest, ballots, all_corrections, all_rulings, max_choices)[at]
-    == settle_all(contest, ballots, all_corrections, revised, max_choices)[at]
+  claim settle_all(job)[at] == settle_all(Job { ..job, rulings: revised })[at]
 
-  copies.only_own_rulings_matter(ballots, all_rulings, revised, contest.rules.preferred_batches, at)
+  preferred = job.contest.rules.preferred_batches
+  copies.only_own_rulings_matter(job.ballots, job.rulings, revised, preferred, at)
 }

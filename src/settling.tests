@@ -1,20 +1,16 @@
-import ./samples { ballot, sample_contest }
+import ./samples { ballot, sample_job }
 
 // Describes each decision by its outcome, its candidates' initials and its reasons.
-fn decide(
-  received: [Ballot],
-  all_corrections: Corrections = Corrections {},
-  all_rulings: Rulings = Rulings {},
-  max_choices: MaxChoices? = none,
-) -> List<Text> {
-  sample = sample_contest()
-  settle_all(sample, received, all_corrections, all_rulings, max_choices).map(decision => {
+fn describe(job: Job) -> List<Text> {
+  settle_all(job).map(decision => {
     var words: List<Text> = [decision.verdict.outcome.name]
-    for candidate in decision.ranking { words.push(sample.name(candidate).first_bytes(1)) }
+    for candidate in decision.ranking { words.push(job.contest.name(candidate).first_bytes(1)) }
     for reason in decision.verdict.reasons { words.push(reason.name) }
     words.join(" ")
   })
 }
+
+fn decide(received: [Ballot]) -> List<Text> { describe(sample_job(received)) }
 
 test "the same grid means different things on different layouts" {
   grid = "x.../.x../..x./...."
@@ -37,11 +33,11 @@ test "every copy of an identifier is held, even in another batch" {
   ]) == ["held duplicate_id", "exported B", "held duplicate_id"]
 }
 
-fn correct(layout: Str, grid: Str, changes: [Change], given: [Change] = []) -> Text {
-  var all_corrections = Corrections {}, all_rulings = Rulings {}
-  all_corrections.by_ballot["1"] = changes
-  all_rulings.by_copy[ballot("1", layout, grid)] = given
-  decide([ballot("1", layout, grid)], all_corrections, all_rulings)[0]
+fn correct(layout: Str, grid: Str, corrections: [Change], rulings: [Change] = []) -> Text {
+  var job = sample_job([ballot("1", layout, grid)])
+  job.corrections.by_ballot["1"] = corrections
+  job.rulings.by_copy[ballot("1", layout, grid)] = rulings
+  describe(job)[0]
 }
 
 fn box(row: Int, rank: Int) -> Mark { Mark { row, rank } }
@@ -117,11 +113,11 @@ fn rule_on_copies(
   on_south: [Change],
   corrections: [Change] = [],
 ) -> List<Text> {
-  var all_corrections = Corrections {}, all_rulings = Rulings {}
-  all_corrections.by_ballot["1"] = corrections
-  all_rulings.by_copy[north] = on_north
-  all_rulings.by_copy[south] = on_south
-  decide([north, south, south], all_corrections, all_rulings)
+  var job = sample_job([north, south, south])
+  job.corrections.by_ballot["1"] = corrections
+  job.rulings.by_copy[north] = on_north
+  job.rulings.by_copy[south] = on_south
+  describe(job)
 }
 
 test "the first copy that's ruled count stands, and the others' rulings aren't applied" {
@@ -148,7 +144,7 @@ test "when no copy stands, only those that are ruled just invalid aren't held" {
 }
 
 fn limit_to(count: Int, grid: Str) -> Text {
-  decide([ballot("1", "A", grid)], max_choices: MaxChoices { count })[0]
+  describe(Job { ..sample_job([ballot("1", "A", grid)]), max_choices: MaxChoices { count } })[0]
 }
 
 test "a ranking keeps its first preferences, or all of them if it has no more" {

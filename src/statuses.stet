@@ -2,7 +2,7 @@
 import ./changes { Change }
 import ./corrections { Corrections }
 import ./entries { Entry }
-import ./rulings { Rulings }
+import ./job { Job }
 import ./settling { Decision }
 
 pub type Status = applied | overruled | unused
@@ -30,19 +30,14 @@ fn corrected_copies(all_corrections: Corrections, decisions: [Decision]) -> Map<
 }
 
 // Visits each correction and then each ruling, in the order that they were read.
-pub fn for_each(
-  all_corrections: Corrections,
-  all_rulings: Rulings,
-  decisions: [Decision],
-  visit: fn(Entry, Status),
-) {
-  positions = corrected_copies(all_corrections, decisions)
-  for entry in all_corrections.entries {
+pub fn for_each(job: Job, decisions: [Decision], visit: fn(Entry, Status)) {
+  positions = corrected_copies(job.corrections, decisions)
+  for entry in job.corrections.entries {
     visit(entry, status_of_correction(entry.change, decisions[positions[entry.ballot_id]]))
   }
 
   // If any of the copies that a ruling matches stands, the first one does.
-  for ruling in all_rulings.entries {
+  for ruling in job.rulings.entries {
     visit(ruling.entry, if decisions[ruling.first_match].is_set_aside { :unused } else { :applied })
   }
 }
