@@ -124,6 +124,7 @@ fn read_in_order(marks: [Mark], withdrawn_rows: [Int], rules: Rules, order: Orde
   claim case.is_followed(result)
   claim is_faithful(result, marks, withdrawn_rows)
   claim every discard in result.discards { rules.allows_discard(discard.reason) }
+  claim result.says_why_held()
 
   if marks.is_empty() { return Verdict { outcome: :blank } }
 
@@ -235,7 +236,12 @@ pub spec fn follows_rules(
   opaque
 
   if depends_on_order(marks, withdrawn_rows, rules) {
-    found == Verdict { outcome: :held, held: marks, reasons: [:order_of_rules] }
+    found == Verdict {
+      outcome: :held,
+      held: marks,
+      reasons: [:order_of_rules],
+      held_for: :order_of_rules,
+    }
   } else {
     is_reading(found, marks, withdrawn_rows, rules)
   }
@@ -245,6 +251,7 @@ pub fn apply_rules(marks: [Mark], withdrawn_rows: [Int], rules: Rules) -> Verdic
   proved require rulebook.are_boxes(marks)
   claim is_faithful(result, marks, withdrawn_rows)
   claim every discard in result.discards { rules.allows_discard(discard.reason) }
+  claim result.says_why_held()
   claim follows_rules(result, marks, withdrawn_rows, rules)
 
   first_order = rules.order else every_order[0]

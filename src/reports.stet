@@ -131,15 +131,9 @@ pub fn held_csv(contest: Contest, decisions: [Decision]) -> Text {
   ]
   spreadsheet(header, out => {
     for decision in decisions {
-      if decision.verdict.outcome is not :held { continue }
+      reason = decision.verdict.held_for else continue
       ballot = decision.ballot
-      start: List<Text> = [
-        ballot.batch,
-        ballot.id,
-        ballot.layout,
-        ballot.grid,
-        decision.verdict.reasons[0].name,
-      ]
+      start: List<Text> = [ballot.batch, ballot.id, ballot.layout, ballot.grid, reason.name]
       if decision.unclear.is_empty() { out.write_row(padded(start, header.size)) }
       for box in decision.unclear {
         name = contest.printed_name(decision.layout, box.row) else panic("the grid fits its layout")

@@ -26,6 +26,7 @@ pub type Decision {
 }
   claim @marks_entered + @marks_added
     == @verdict.ranked.size + @verdict.discards.size + @verdict.held.size
+  claim @verdict.says_why_held()
 
 spec fn printed_at(contest: Contest, layout_name: Str, row: Int) -> Candidate? {
   layout = try contest.layouts.get(layout_name)
@@ -40,6 +41,7 @@ spec fn is_readable(contest: Contest, layout_name: Str, grid: Grid) -> Bool {
 
 fn judge(contest: Contest, layout_name: Str, grid: Grid) -> Verdict {
   claim reading.is_strict(result.ranked)
+  claim result.says_why_held()
   claim (result.outcome is :exported) == (result.ranked.size > 0)
   claim every mark in result.ranked {
     grid.cell(mark) == :marked
@@ -234,7 +236,7 @@ fn settle(contest: Contest, ballot: Ballot, changes: [Change], admission: Admiss
   )
   ranking = found.ranked.map(mark => contest.layouts[layout].candidate(mark.row))
   unclear =
-    found.held.filter(mark => found.reasons.has(:unclear_mark) and grid.cell(mark) == :unclear)
+    found.held.filter(mark => found.held_for == :unclear_mark and grid.cell(mark) == :unclear)
   Decision {
     ballot,
     layout,
@@ -308,6 +310,7 @@ fn Decision.shortened(take self, max_choices: MaxChoices?) -> Decision {
   claim result == Decision { ..whole, ranking: result.ranking, verdict: result.verdict }
   claim result.verdict.outcome == whole.verdict.outcome
     and result.verdict.held == whole.verdict.held
+    and result.verdict.held_for == whole.verdict.held_for
 
   limit = max_choices?.count else return self
   if @ranking.size <= limit { return self }

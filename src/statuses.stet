@@ -10,7 +10,7 @@ pub type Status = applied | overruled | unused
 fn status_of_correction(correction: Change, decision: Decision) -> Status {
   if decision.overruled.has(correction) { return :overruled }
 
-  holds_ballot = correction is :hold and decision.verdict.reasons.has(:reviewer_hold)
+  holds_ballot = correction is :hold and decision.verdict.held_for == :reviewer_hold
   if decision.is_set_aside and not holds_ballot { :unused } else { :applied }
 }
 

@@ -36,7 +36,8 @@ pub data Verdict {
   ranked: List<Mark> = [],  // the exported marks, first preference first
   discards: List<Discard> = [],
   held: List<Mark> = [],
-  reasons: List<Reason> = [],  // what affected the ballot, each once, and first any that holds it
+  reasons: List<Reason> = [],  // what affected the ballot, each once
+  held_for: Reason? = none,    // the one of those that holds it
 }
 
 pub spec fn times_discarded(discards: [Discard], mark: Mark) -> Int {
@@ -47,6 +48,11 @@ pub spec fn Verdict.times_listed(self, mark: Mark) -> Int {
   @ranked.count_of(mark) + times_discarded(@discards, mark) + @held.count_of(mark)
 }
 
+pub spec fn Verdict.says_why_held(self) -> Bool {
+  (@outcome is :held) == (@held_for is not none)
+    and if @held_for is some(reason) { @reasons.has(reason) }
+}
+
 pub proof fn Verdict.sizes_add_up(self, marks: [Mark]) {
   require every mark: Mark { @times_listed(mark) == marks.count_of(mark) }
   claim @ranked.size + @discards.size + @held.size == marks.size
@@ -55,7 +61,7 @@ pub proof fn Verdict.sizes_add_up(self, marks: [Mark]) {
 }
 
 pub fn hold(marks: [Mark], reason: Reason) -> Verdict {
-  Verdict { outcome: :held, held: copy marks, reasons: [reason] }
+  Verdict { outcome: :held, held: copy marks, reasons: [reason], held_for: reason }
 }
 
 pub fn invalidate(marks: [Mark], reason: Reason) -> Verdict {
