@@ -51,8 +51,15 @@ fn judge(contest: Contest, layout_name: Str, grid: Grid) -> Verdict {
 
   claim every mark: Mark { result.times_listed(mark) == Int(grid.has_mark(mark)) }
   claim if is_readable(contest, layout_name, grid) {
-    withdrawn_rows = contest.withdrawn_rows(contest.layouts[layout_name])
-    reading.follows_rules(result, grid.marks(), withdrawn_rows, contest.rules)
+    paper = Paper {
+      marks: grid.marks(),
+      withdrawn_rows: contest.withdrawn_rows(contest.layouts[layout_name]),
+      rules: contest.rules,
+    }
+
+    reading.follows_rules(result, paper.marks, paper.withdrawn_rows, paper.rules)
+      and paper.is_fair(result)
+      and every discard in result.discards { paper.justifies(discard) }
   } else {
     result.outcome is :held and result.discards.size == 0
   }
@@ -62,7 +69,10 @@ fn judge(contest: Contest, layout_name: Str, grid: Grid) -> Verdict {
   if not grid.has_shape(layout.rows.size, layout.ranks) { return verdict.hold(marks, :wrong_shape) }
   if grid.rows.any(row => row.has(:unclear)) { return verdict.hold(marks, :unclear_mark) }
 
-  reading.apply_rules(marks, contest.withdrawn_rows(layout), contest.rules)
+  withdrawn_rows = contest.withdrawn_rows(layout)
+  found = reading.apply_rules(marks, withdrawn_rows, contest.rules)
+  proof reading.rules_are_fair(Paper { marks, withdrawn_rows, rules: contest.rules }, found)
+  found
 }
 
 // Only an admitted ballot has its corrections and rulings applied.
@@ -87,6 +97,14 @@ fn admit(standing: Standing, corrections: [Change], rulings: [Change]) -> Admiss
   }
 }
 
+fn reason_to_set_aside(admission: Admission, entered: Grid, changes: [Change]) -> Reason? {
+  match admission {
+    :superseded => :superseded
+    :held_as_copy => :duplicate_id
+    :admitted => reason_to_hold(entered, changes)
+  }
+}
+
 fn set_aside(ballot: Ballot, marks: [Mark], reason: Reason) -> Decision {
   Decision {
     ballot,
@@ -100,6 +118,52 @@ fn set_aside(ballot: Ballot, marks: [Mark], reason: Reason) -> Decision {
     },
     ranking: [],
     is_set_aside: true,
+  }
+}
+
+fn marks_missing_from(grid: Grid, marks: [Mark]) -> List<Mark> {
+  marks.filter(mark => grid.cell(mark) is none | some(:empty))
+}
+
+// Adds the changes to a verdict on the grid that they made, along with the marks that they removed.
+fn account_for(edit found: Verdict, changes: [Change], removed: [Mark]) {
+  is_replaced = changes.any(change => change is :grid(_))
+  found.discards += verdict.discard_all(
+    removed,
+    if is_replaced { :reviewer_grid } else { :reviewer_erase },
+  )
+  for change in changes {
+    if change.reason() is some(reason) { found.reasons.push_unique(reason) }
+  }
+}
+
+// Applies a ballot's changes, and decides on what they leave.
+fn take_up(contest: Contest, ballot: Ballot, entered: Grid, changes: [Change]) -> Decision {
+  grid = changed_grid(entered, changes)
+  layout = changed_layout(ballot.layout, changes)
+  var found = if changes.has(:invalid) {
+    verdict.invalidate(grid.marks(), :reviewer_invalid)
+  } else {
+    judge(contest, layout, grid)
+  }
+
+  marks = entered.marks()
+  added = marks_missing_from(entered, grid.marks())
+  account_for(edit found, changes, removed: marks_missing_from(grid, marks))
+  proof found.sizes_add_up(marks + added)
+
+  ranking = found.ranked.map(mark => contest.layouts[layout].candidate(mark.row))
+  unclear =
+    found.held.filter(mark => found.held_for == :unclear_mark and grid.cell(mark) == :unclear)
+  Decision {
+    ballot,
+    layout,
+    marks_entered: marks.size,
+    marks_added: added.size,
+    verdict: found,
+    ranking,
+    unclear,
+    is_set_aside: false,
   }
 }
 
@@ -198,54 +262,11 @@ fn settle(contest: Contest, ballot: Ballot, changes: [Change], admission: Admiss
 
   claim result.is_set_aside == not is_taken_up
 
-  entered = Grid.parse(ballot.grid)
-  marks = entered.marks()
-  if admission is :superseded { return set_aside(ballot, marks, :superseded) }
-  if admission is :held_as_copy { return set_aside(ballot, marks, :duplicate_id) }
-  if reason_to_hold(entered, changes) is some(reason) { return set_aside(ballot, marks, reason) }
-
-  grid = changed_grid(entered, changes)
-  layout = changed_layout(ballot.layout, changes)
-  var found = if changes.has(:invalid) {
-    verdict.invalidate(grid.marks(), :reviewer_invalid)
+  grid = Grid.parse(ballot.grid)
+  if reason_to_set_aside(admission, grid, changes) is some(reason) {
+    set_aside(ballot, grid.marks(), reason)
   } else {
-    judge(contest, layout, grid)
-  }
-
-  proof if not changes.has(:invalid) and is_readable(contest, layout, grid) {
-    withdrawn_rows = contest.withdrawn_rows(contest.layouts[layout])
-    reading.rules_are_fair(
-      Paper { marks: grid.marks(), withdrawn_rows, rules: contest.rules },
-      found,
-    )
-  }
-
-  removed = marks.filter(mark => grid.cell(mark) is none | some(:empty))
-  is_replaced = changes.any(change => change is :grid(_))
-  found.discards += verdict.discard_all(
-    removed,
-    if is_replaced { :reviewer_grid } else { :reviewer_erase },
-  )
-  for change in changes {
-    if change.reason() is some(reason) { found.reasons.push_unique(reason) }
-  }
-
-  marks_added = grid.marks().count(mark => entered.cell(mark) is none | some(:empty))
-  proof found.sizes_add_up(
-    marks + grid.marks().filter(mark => entered.cell(mark) is none | some(:empty))
-  )
-  ranking = found.ranked.map(mark => contest.layouts[layout].candidate(mark.row))
-  unclear =
-    found.held.filter(mark => found.held_for == :unclear_mark and grid.cell(mark) == :unclear)
-  Decision {
-    ballot,
-    layout,
-    marks_entered: marks.size,
-    marks_added,
-    verdict: found,
-    ranking,
-    unclear,
-    is_set_aside: false,
+    take_up(contest, ballot, grid, changes)
   }
 }
 
