@@ -1,12 +1,11 @@
 // Decides what becomes of each ballot.
 import ./ballots { Ballot }
-import ./changes {
-  Change, can_apply, changed_grid, changed_layout, is_given, is_left_out, reason_to_hold,
-}
+import ./changes { Change, can_apply, changed_grid, changed_layout, is_left_out, reason_to_hold }
 import ./choices { MaxChoices }
 import ./contest { Candidate, Contest }
 import ./copies { Standing }
 import ./grid { Grid, Mark }
+import ./guarantees { is_readable, printed_at }
 import ./job { Job }
 import ./promises { Paper }
 import ./reading { Fault }
@@ -27,17 +26,6 @@ pub type Decision {
   claim @marks_entered + @marks_added
     == @verdict.ranked.size + @verdict.discards.size + @verdict.held.size
   claim @verdict.says_why_held()
-
-spec fn printed_at(contest: Contest, layout_name: Str, row: Int) -> Candidate? {
-  layout = try contest.layouts.get(layout_name)
-  if 1 <= row <= layout.rows.size { layout.rows[row - 1] } else { none }
-}
-
-spec fn is_readable(contest: Contest, layout_name: Str, grid: Grid) -> Bool {
-  contest.layouts.get(layout_name) is some(layout)
-    and grid.rows.size == layout.rows.size
-    and every row in grid.rows { row.size == layout.ranks and not row.has(:unclear) }
-}
 
 fn judge(contest: Contest, layout_name: Str, grid: Grid) -> Verdict {
   claim reading.is_strict(result.ranked)
@@ -61,7 +49,9 @@ fn judge(contest: Contest, layout_name: Str, grid: Grid) -> Verdict {
       and paper.is_fair(result)
       and every discard in result.discards { paper.justifies(discard) }
   } else {
-    result.outcome is :held and result.discards.size == 0
+    result.outcome is :held
+      and result.discards.size == 0
+      and every fault: Fault { not result.reasons.has(fault.reason) }
   }
 
   marks = grid.marks()
@@ -127,6 +117,11 @@ fn marks_missing_from(grid: Grid, marks: [Mark]) -> List<Mark> {
 
 // Adds the changes to a verdict on the grid that they made, along with the marks that they removed.
 fn account_for(edit found: Verdict, changes: [Change], removed: [Mark]) {
+  // No change is counted under one of the contest's rules.
+  claim every fault: Fault {
+    found.reasons.has(fault.reason) == (old found).reasons.has(fault.reason)
+  }
+
   is_replaced = changes.any(change => change is :grid(_))
   found.discards += verdict.discard_all(
     removed,
@@ -169,98 +164,54 @@ fn take_up(contest: Contest, ballot: Ballot, entered: Grid, changes: [Change]) -
 
 // `changes` has the ballot's rulings, and the corrections that they leave.
 fn settle(contest: Contest, ballot: Ballot, changes: [Change], admission: Admission) -> Decision {
-  claim result.ballot == ballot
-  claim (result.verdict.outcome is :exported) == (result.ranking.size > 0)
-
-  // No candidate is ranked twice, or after withdrawing.
-  claim every i, candidate in result.ranking {
-    not contest.withdrawn.has(candidate) and every j in 0..i { result.ranking[j] != candidate }
-  }
-
-  // Each preference has a clear mark beside that candidate's name, and they keep the voter's order.
-  claim reading.is_strict(result.verdict.ranked)
-  claim result.ranking.size == result.verdict.ranked.size
-  claim result.layout == ballot.layout or changes.has(:layout(result.layout))
-  claim every i, mark in result.verdict.ranked {
-    printed_at(contest, result.layout, mark.row) == result.ranking[i]
-      and (Grid.parse(ballot.grid).cell(mark) == :marked or is_given(mark, changes))
-      and not changes.has(:erase(mark))
-      and not is_left_out(mark, changes)
-  }
-
-  // Each mark that was entered is exported, discarded or held, exactly once.
-  claim result.marks_entered == Grid.parse(ballot.grid).marks().size
-  claim every mark: Mark {
-    if Grid.parse(ballot.grid).has_mark(mark) { result.verdict.times_listed(mark) == 1 }
-  }
-
-  // A superseded copy is invalid. One that the rulings don't settle is held, and so is a ballot
-  // whose corrections and rulings can't be applied.
-  spec is_taken_up = admission is :admitted and can_apply(Grid.parse(ballot.grid), changes)
-  claim if admission is :superseded {
-    result.verdict.outcome is :invalid
-  } else {
-    is_taken_up or result.verdict.outcome is :held
-  }
-
-  // The only other marks are those that reviewers added, and each of them is listed once too.
-  claim every mark: Mark {
-    if not Grid.parse(ballot.grid).has_mark(mark) {
-      result.verdict.times_listed(mark) == Int(is_taken_up and is_given(mark, changes))
-    }
-  }
-
-  // A reviewer can void any ballot. Otherwise one that can't be read is held.
-  spec final_grid = changed_grid(Grid.parse(ballot.grid), changes)
-  spec is_voided = is_taken_up and changes.has(:invalid)
+  spec entered = Grid.parse(ballot.grid)
+  spec final_grid = changed_grid(entered, changes)
+  spec is_taken_up = admission is :admitted and can_apply(entered, changes)
+  spec applied = if is_taken_up { changes } else { [] }
+  spec is_voided = applied.has(:invalid)
   spec reaches_rules =
     is_taken_up and not is_voided and is_readable(contest, result.layout, final_grid)
-  claim if is_taken_up { result.layout == changed_layout(ballot.layout, changes) }
-
-  claim if is_voided or admission is :superseded {
-    result.verdict.outcome is :invalid
-  } else {
-    reaches_rules or result.verdict.outcome is :held
-  }
-
-  // The contest's rules decide the rest.
   spec paper = Paper {
     marks: final_grid.marks(),
     withdrawn_rows: contest.withdrawn_rows(contest.layouts[result.layout]),
     rules: contest.rules,
   }
 
-  claim if reaches_rules {
-    paper.is_fair(result.verdict) and any by_rules: Verdict {
-      reading.follows_rules(by_rules, paper.marks, paper.withdrawn_rows, paper.rules)
-        and by_rules.outcome == result.verdict.outcome
-        and by_rules.ranked == result.verdict.ranked
-        and by_rules.held == result.verdict.held
-        and by_rules.discards.is_prefix_of(result.verdict.discards)
-        and every fault: Fault {
-          by_rules.reasons.has(fault.reason) == result.verdict.reasons.has(fault.reason)
-        }
-    }
-  }
+  claim result.ballot == ballot and result.is_set_aside == not is_taken_up
+  claim result.layout == changed_layout(ballot.layout, applied)
 
-  // A ballot that never reached the rules is counted under none of them.
-  claim reaches_rules or every fault: Fault { not result.verdict.reasons.has(fault.reason) }
+  claim (result.verdict.outcome is :exported) == (result.ranking.size > 0)
+  claim guarantees.is_clean_ranking(contest, result.ranking)
+  claim guarantees.ranks_as_marked(contest, result, entered, changes)
 
-  // A mark is held only with its ballot.
+  claim result.marks_entered == entered.marks().size
+  claim guarantees.lists_each_mark(result.verdict, entered, applied)
   claim result.verdict.outcome is :held or result.verdict.held.size == 0
 
-  // Only a reviewer, a ruling or a supplied rule discards a mark, and the reason is true of it.
+  // A voided or superseded ballot is invalid. Any other is held unless it reaches the rules.
+  claim if is_voided or admission is :superseded {
+    result.verdict.outcome is :invalid
+  } else {
+    reaches_rules or result.verdict.outcome is :held
+  }
+
+  // The rules decide a ballot that reaches them, and no other is counted under any of them.
+  claim if reaches_rules {
+    paper.is_fair(result.verdict) and guarantees.is_decided_by_rules(result.verdict, paper)
+  } else {
+    every fault: Fault { not result.verdict.reasons.has(fault.reason) }
+  }
+
+  // Only a change, another copy or a supplied rule discards a mark, and the reason is true of it.
   claim every discard in result.verdict.discards {
     match discard.reason {
-      :reviewer_erase => is_taken_up and changes.has(:erase(discard.mark))
-      :reviewer_grid => is_taken_up and is_left_out(discard.mark, changes)
+      :reviewer_erase => applied.has(:erase(discard.mark))
+      :reviewer_grid => is_left_out(discard.mark, applied)
       :reviewer_invalid => is_voided
       :superseded => admission is :superseded
       else => reaches_rules and paper.justifies(discard)
     }
   }
-
-  claim result.is_set_aside == not is_taken_up
 
   grid = Grid.parse(ballot.grid)
   if reason_to_set_aside(admission, grid, changes) is some(reason) {
