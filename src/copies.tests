@@ -51,6 +51,8 @@ fn Vote.rulings(self) -> List<Deed> {
 
 fn World.cast(self) -> List<Vote> { @votes.filter_map(vote => vote) }
 
+fn World.ballots(self) -> List<Ballot> { @cast().map(vote => vote.ballot()) }
+
 fn World.allowed_corrections(self) -> List<(Id, Deed)> {
   @corrections
     .filter_map(correction => correction)
@@ -140,7 +142,7 @@ fn World.expected(self, election: Contest, at: Int) -> (Outcome, List<Candidate>
     edited.grid = edited.grid[..deed.offset] + symbol + edited.grid[deed.offset + 1..]
   }
 
-  decision = settling.settle_all(Job { ..sample_job([edited]), contest: election })[0]
+  decision = settling.settle_all(Job { ..sample_job(), contest: election }, [edited])[0]
   (decision.verdict.outcome, decision.ranking)
 }
 
@@ -159,8 +161,8 @@ fn World.job(self, election: Contest, repeats: Size) -> Job {
     }
   }
 
-  var job = Job { ..sample_job(@cast().map(vote => vote.ballot())), contest: election }
-  var finder = Finder(job.ballots)
+  received = @ballots()
+  var job = Job { ..sample_job(), contest: election }, finder = Finder(received)
   job.corrections.add_file("corrections.csv", correction_rows, Set.of(["one", "two", "three"]))
   job.rulings.add_file("rulings.csv", ruling_rows, edit finder)
   job
@@ -178,7 +180,7 @@ test "rulings and copies match the model, in any order, and add up" (worlds: Lis
     }
 
     job = world.job(election, repeats)
-    decisions = settling.settle_all(job)
+    decisions = settling.settle_all(job, world.ballots())
     for at, decision in decisions {
       expect (decision.verdict.outcome, decision.ranking) == world.expected(election, at)
     }
@@ -194,7 +196,7 @@ test "rulings and copies match the model, in any order, and add up" (worlds: Lis
     }
 
     reordered_job = reordered.job(election, repeats)
-    again = settling.settle_all(reordered_job)
+    again = settling.settle_all(reordered_job, reordered.ballots())
     expect reconciliation.reconcile(again) == counts
     expect reports.rules_csv(reordered_job, again) == reports.rules_csv(job, decisions)
     expect rankings.group(again.map(each => each.ranking))

@@ -1,5 +1,5 @@
-// All that one run is asked to settle, as it was read.
-import ./ballots { Ballot }
+// How one run is to settle its ballots. The ballots themselves are kept apart, so that their memory
+// is freed once each has a decision.
 import ./choices { MaxChoices }
 import ./contest { Contest }
 import ./corrections { Corrections }
@@ -7,7 +7,6 @@ import ./rulings { Rulings }
 
 pub data Job {
   contest: Contest,
-  ballots: List<Ballot>,
   corrections: Corrections,
   rulings: Rulings,
   max_choices: MaxChoices?,

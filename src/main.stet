@@ -3,6 +3,7 @@ import cli
 import io
 import system
 import ./ballots { Ballot }
+import ./candidate_column
 import ./choices { MaxChoices }
 import ./contest
 import ./corrections { Corrections }
@@ -10,7 +11,6 @@ import ./input { BadInput, bad_input }
 import ./job { Job }
 import ./manifest
 import ./matching { Finder }
-import ./candidate_column
 import ./reading { Rules }
 import ./reconciliation { Reconciliation }
 import ./reports
@@ -69,22 +69,21 @@ fn read_rulings(files: [cli.File], entered: [Ballot]) -> Rulings {
   all_rulings
 }
 
-fn read_job(options: Options) -> Job {
-  claim if succeeds { result.max_choices == options.max_choices }
+fn read_job_and_ballots(options: Options) -> (Job, List<Ballot>) {
+  claim if succeeds { result.0.max_choices == options.max_choices }
 
   election = read_input(options.contest, text => contest.parse(text))
   var entered = List<Ballot>()
   for file in options.ballots { entered += read_input(file, text => ballots.parse(text)) }
 
-  all_corrections = read_corrections(options.corrections, entered)
-  all_rulings = read_rulings(options.rulings, entered)
-  Job {
+  job = Job {
     contest: election,
-    ballots: entered,
-    corrections: all_corrections,
-    rulings: all_rulings,
+    corrections: read_corrections(options.corrections, entered),
+    rulings: read_rulings(options.rulings, entered),
     max_choices: options.max_choices,
   }
+
+  (job, entered)
 }
 
 // A misspelled batch is refused, or a later one's copies would stand in place of its own.
@@ -100,9 +99,9 @@ fn report(exit: Exit, message: Str) -> u8 {
 
 fn run(options: Options) -> u8 {
   // What's saved is what was settled, with the limit that the user gave.
-  claim before settling.settle_all(job) { job.max_choices == options.max_choices }
+  claim before settling.settle_all(job, _) { job.max_choices == options.max_choices }
   claim before results.save(_, saved) {
-    last settling.settle_all(saved.job) returned settled and identical(saved.decisions, settled)
+    last settling.settle_all(saved.job, _) returned settled and identical(saved.decisions, settled)
   }
 
   // Exit code 0 says that the results were saved, and that no ballot is held.
@@ -110,8 +109,8 @@ fn run(options: Options) -> u8 {
     any results.save(_, saved) returned _ { saved.counts.total.held == 0 }
   }
 
-  job = read_job(options)
-  decisions = settling.settle_all(job)
+  (job, entered) = read_job_and_ballots(options)
+  decisions = settling.settle_all(job, entered)
   candidate_column.check(job.contest, job.rulings.entries, decisions)
   var counts = reconciliation.reconcile(decisions)
   if options.manifest is some(file) {

@@ -46,7 +46,7 @@ test "ballots and marks add up under any rules and corrections" (
   entries: List<Entry>,
 ) {
   received = entries.map(entry => ballot("{entry.id}", "web", entry.grid(), "{entry.batch}"))
-  var job = sample_job(received)
+  var job = sample_job()
   job.contest.rules = rules
   for entry in entries {
     for correction in [entry.first, entry.second] {
@@ -55,7 +55,7 @@ test "ballots and marks add up under any rules and corrections" (
     }
   }
 
-  decisions = settling.settle_all(job)
+  decisions = settling.settle_all(job, received)
   counts = reconcile(decisions)
   for batch, tally in counts.batches {
     own = received.filter(each => each.batch == batch)
@@ -70,7 +70,7 @@ test "ballots and marks add up under any rules and corrections" (
 
   // A limit only moves the marks that it cuts off from exported to discarded.
   for count in 1..=3 {
-    cut = settling.settle_all(Job { ..job, max_choices: MaxChoices { count } })
+    cut = settling.settle_all(Job { ..job, max_choices: MaxChoices { count } }, received)
     for at, whole in decisions {
       expect cut[at].verdict.outcome == whole.verdict.outcome
       expect cut[at].ranking == whole.ranking.first_items(count)
@@ -86,7 +86,7 @@ test "ballots and marks add up under any rules and corrections" (
 
   // The order of the corrections makes no difference.
   for id in job.corrections.by_ballot.keys() { job.corrections.by_ballot[id].reverse() }
-  again = settling.settle_all(job)
+  again = settling.settle_all(job, received)
   expect reconcile(again) == counts
   expect again.map(each => each.ranking) == decisions.map(each => each.ranking)
 }

@@ -110,7 +110,7 @@ type Piece = Int where 0 <= it < 12
 test "a row of held.csv matches its own ballot, whatever was entered" (pieces: [[Piece; 3]; 4]) {
   cells = pieces.map(cell => copy unicode.trim(cell.map(at => odd_pieces[at]).join("")))
   held = ballot("{cells[0]}1", cells[1], cells[2], "{cells[3]}b")
-  decisions = settling.settle_all(sample_job([held]))
+  decisions = settling.settle_all(sample_job(), [held])
   form = reports.held_csv(sample_contest(), decisions)
 
   var rows = csv.rows(form, ','), filled = ""
@@ -156,7 +156,7 @@ test "invalid never voids more copies than its file has rows for, and enough row
     }
   }
 
-  decisions = settling.settle_all(Job { ..sample_job(received), rulings: all_rulings })
+  decisions = settling.settle_all(Job { ..sample_job(), rulings: all_rulings }, received)
   for file in files {
     for row in file.filter(row => row.is_invalid) {
       voided = decisions.count(

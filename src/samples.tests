@@ -10,10 +10,9 @@ pub const contest_json: Str = embed "../example/contest.json"
 pub fn sample_contest() -> Contest { contest.parse(contest_json) }
 
 // The example's contest, with no corrections, rulings or limit.
-pub fn sample_job(ballots: [Ballot]) -> Job {
+pub fn sample_job() -> Job {
   Job {
     contest: sample_contest(),
-    ballots,
     corrections: Corrections {},
     rulings: Rulings {},
     max_choices: none,

@@ -311,10 +311,10 @@ pub proof fn labels_are_ignored(
   claim one.shortened(max_choices).ranking == other.shortened(max_choices).ranking
 }
 
-pub fn settle_all(job: Job) -> List<Decision> {
-  claim result.size == job.ballots.size
-  claim every i, ballot in job.ballots {
-    standing = copies.standings(job.ballots, job.rulings, job.contest.rules.preferred_batches)[i]
+pub fn settle_all(job: Job, ballots: [Ballot]) -> List<Decision> {
+  claim result.size == ballots.size
+  claim every i, ballot in ballots {
+    standing = copies.standings(ballots, job.rulings, job.contest.rules.preferred_batches)[i]
     corrections = job.corrections.of(ballot.id)
     result[i]
       == settle_with_rulings(job.contest, ballot, corrections, job.rulings.of(ballot), standing)
@@ -326,17 +326,17 @@ pub fn settle_all(job: Job) -> List<Decision> {
   }
 
   // Nobody's vote is counted twice.
-  claim every i in 0..job.ballots.size {
+  claim every i in 0..ballots.size {
     every j in 0..i {
       if result[i].verdict.outcome is :exported and result[j].verdict.outcome is :exported {
-        job.ballots[i].id != job.ballots[j].id
+        ballots[i].id != ballots[j].id
       }
     }
   }
 
-  standings = copies.standings(job.ballots, job.rulings, job.contest.rules.preferred_batches)
-  List.filled_by(job.ballots.size, at => {
-    ballot = job.ballots[at]
+  standings = copies.standings(ballots, job.rulings, job.contest.rules.preferred_batches)
+  List.filled_by(ballots.size, at => {
+    ballot = ballots[at]
     corrections = job.corrections.of(ballot.id)
     settle_with_rulings(job.contest, ballot, corrections, job.rulings.of(ballot), standings[at])
       .shortened(job.max_choices)
@@ -344,11 +344,11 @@ pub fn settle_all(job: Job) -> List<Decision> {
 }
 
 // A limit changes no ballot's outcome, and costs a voter only the preferences that don't fit.
-pub proof fn limit_only_shortens(job: Job, limit: MaxChoices, at: Size) {
-  require at < job.ballots.size
+pub proof fn limit_only_shortens(job: Job, ballots: [Ballot], limit: MaxChoices, at: Size) {
+  require at < ballots.size
 
-  spec whole = settle_all(Job { ..job, max_choices: none })[at]
-  spec short = settle_all(Job { ..job, max_choices: limit })[at]
+  spec whole = settle_all(Job { ..job, max_choices: none }, ballots)[at]
+  spec short = settle_all(Job { ..job, max_choices: limit }, ballots)[at]
   claim short.verdict.outcome == whole.verdict.outcome
   claim short.ranking.is_prefix_of(whole.ranking)
   claim short.ranking.size == min(whole.ranking.size, limit.count)
@@ -362,14 +362,14 @@ pub proof fn limit_only_shortens(job: Job, limit: MaxChoices, at: Size) {
 }
 
 // No change to the rulings on other identifiers can affect a ballot.
-pub proof fn other_rulings_are_ignored(job: Job, revised: Rulings, at: Size) {
-  require at < job.ballots.size
-  require every ballot in job.ballots {
-    ballot.id != job.ballots[at].id or job.rulings.of(ballot) == revised.of(ballot)
+pub proof fn other_rulings_are_ignored(job: Job, ballots: [Ballot], revised: Rulings, at: Size) {
+  require at < ballots.size
+  require every ballot in ballots {
+    ballot.id != ballots[at].id or job.rulings.of(ballot) == revised.of(ballot)
   }
 
-  claim settle_all(job)[at] == settle_all(Job { ..job, rulings: revised })[at]
+  claim settle_all(job, ballots)[at] == settle_all(Job { ..job, rulings: revised }, ballots)[at]
 
   preferred = job.contest.rules.preferred_batches
-  copies.only_own_rulings_matter(job.ballots, job.rulings, revised, preferred, at)
+  copies.only_own_rulings_matter(ballots, job.rulings, revised, preferred, at)
 }

@@ -1,16 +1,14 @@
 import ./samples { ballot, sample_job }
 
 // Describes each decision by its outcome, its candidates' initials and its reasons.
-fn describe(job: Job) -> List<Text> {
-  settle_all(job).map(decision => {
+fn decide(received: [Ballot], job: Job = sample_job()) -> List<Text> {
+  settle_all(job, received).map(decision => {
     var words: List<Text> = [decision.verdict.outcome.name]
     for candidate in decision.ranking { words.push(job.contest.name(candidate).first_bytes(1)) }
     for reason in decision.verdict.reasons { words.push(reason.name) }
     words.join(" ")
   })
 }
-
-fn decide(received: [Ballot]) -> List<Text> { describe(sample_job(received)) }
 
 test "the same grid means different things on different layouts" {
   grid = "x.../.x../..x./...."
@@ -34,10 +32,10 @@ test "every copy of an identifier is held, even in another batch" {
 }
 
 fn correct(layout: Str, grid: Str, corrections: [Change], rulings: [Change] = []) -> Text {
-  var job = sample_job([ballot("1", layout, grid)])
+  var job = sample_job()
   job.corrections.by_ballot["1"] = corrections
   job.rulings.by_copy[ballot("1", layout, grid)] = rulings
-  describe(job)[0]
+  decide([ballot("1", layout, grid)], job)[0]
 }
 
 fn box(row: Int, rank: Int) -> Mark { Mark { row, rank } }
@@ -113,11 +111,11 @@ fn rule_on_copies(
   on_south: [Change],
   corrections: [Change] = [],
 ) -> List<Text> {
-  var job = sample_job([north, south, south])
+  var job = sample_job()
   job.corrections.by_ballot["1"] = corrections
   job.rulings.by_copy[north] = on_north
   job.rulings.by_copy[south] = on_south
-  describe(job)
+  decide([north, south, south], job)
 }
 
 test "the first copy that's ruled count stands, and the others' rulings aren't applied" {
@@ -144,7 +142,7 @@ test "when no copy stands, only those that are ruled just invalid aren't held" {
 }
 
 fn limit_to(count: Int, grid: Str) -> Text {
-  describe(Job { ..sample_job([ballot("1", "A", grid)]), max_choices: MaxChoices { count } })[0]
+  decide([ballot("1", "A", grid)], Job { ..sample_job(), max_choices: MaxChoices { count } })[0]
 }
 
 test "a ranking keeps its first preferences, or all of them if it has no more" {
