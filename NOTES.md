@@ -37,8 +37,8 @@ There are none.
 
 ### Marks and the contest's rules
 - `X` is a mark too, and any symbol but `x`, `X` and `.` is unclear.
-- A ballot is held if it has an unclear mark anywhere, an unknown layout, or a grid of the wrong
-  shape, even one that a ruling gave it.
+- Unless it's voided or superseded, a ballot is held if it has an unclear mark anywhere, an unknown
+  layout, or a grid of the wrong shape, even one that a ruling gave it.
 - A ballot is blank if it has no marks, after corrections and rulings. A marked one with no preference
   left is invalid.
 - A name that was discarded in a tie isn't repeated when it's marked again.

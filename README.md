@@ -1,25 +1,67 @@
 # ballot-grids
 
-Converts the marked grids of a leadership contest's paper and online ballots into strict rankings
-for a counting program. It applies the reviewers' corrections, the returning officer's rulings and
-the contest's own rules, accounts for every discarded mark, and holds any ballot that they don't settle.
+This command is for the organizers of a leadership contest. Voters rank the candidates by marking a
+grid, on paper or online, but a counting program accepts only strict rankings. The command turns the
+grids into those rankings, and accounts for every ballot and every discarded mark.
 
-Build it with `stet build -o tmp/ballot-grids`, and try the example:
+Three things decide what a ballot means. The contest's **rules** say what to do about ties, skipped
+ranks, repeated names and withdrawals. Reviewers make **corrections**, such as confirming a faint mark.
+The returning officer makes **rulings**, which can overrule corrections. A ballot that these don't
+settle is **held**: it stays out of the rankings until someone decides.
 
-    tmp/ballot-grids example/contest.json example/paper.csv example/online.csv \
-      --corrections example/corrections.csv --manifest example/manifest.csv --out tmp/results
+## An example
+Build the program, and run it on the ballots in [example](example). The results go in a new folder.
 
+    $ stet build -o tmp/ballot-grids
+    $ tmp/ballot-grids example/contest.json example/paper.csv example/online.csv \
+        --corrections example/corrections.csv --out tmp/first
     batch        received  exported  blank  invalid  held
     north               6         5      1        0     0
-    south               6         4      0        0     2
+    south               5         4      0        0     1
     online              3         3      0        0     0
-    all batches        15        12      1        0     2
-    Held includes 1 received but never entered.
+    all batches        14        12      1        0     1
 
-To settle a held ballot, add a rule, a correction or a ruling, and run it again into a new folder. A
-double vote, a wrong shape or a dispute between reviewers is settled by a ruling, with no edit to the
-evidence. For a start, fill in a copy of `private/held.csv`, and pass it with `--rulings`. The next
-`held.csv` lists only what's still held, so keep passing the earlier rulings too.
+One ballot is held, so the exit code is 1. The results say which it is, and why.
+
+    $ cat tmp/first/private/held.csv
+    batch,ballot,entered_layout,entered_grid,reason,candidate,row,rank,action,layout,grid,by
+    south,S-004,A,x.../.x../..../.x..,order_of_rules,,,,,,,
+
+Its grid has a row for each candidate and a column for each rank. It ranks Amara first, and then ties
+Ben with Dev, who has withdrawn. The contest doesn't say whether its rule for ties or for withdrawals
+goes first, and here that matters. The returning officer looks at the paper, and rules that the mark
+beside Dev, in row 4 at rank 2, is only ink from the fold.
+
+    $ cat example/rulings.csv
+    ballot,action,row,rank,by,note
+    S-004,erase,4,2,Returning officer,ink from the fold
+
+Run it again with that ruling. Nothing is held now, so the exit code is 0.
+
+    $ tmp/ballot-grids example/contest.json example/paper.csv example/online.csv \
+        --corrections example/corrections.csv --rulings example/rulings.csv --out tmp/second
+    batch        received  exported  blank  invalid  held
+    north               6         5      1        0     0
+    south               5         5      0        0     0
+    online              3         3      0        0     0
+    all batches        14        13      1        0     0
+
+The rankings are ready for the counting program. S-004 is the one ballot that has just Amara and Ben.
+
+    $ cat tmp/second/rankings.csv
+    ballots,choice_1,choice_2,choice_3
+    3,Amara Okafor,Ben Lindqvist,Chloé Martin
+    3,Chloé Martin,Ben Lindqvist,
+    2,Amara Okafor,,
+    2,Ben Lindqvist,,
+    1,Amara Okafor,Ben Lindqvist,
+    1,Amara Okafor,Chloé Martin,
+    1,Ben Lindqvist,Amara Okafor,
+
+A new rule or a correction can settle a held ballot too. A double vote, a wrong shape or a dispute
+between reviewers is settled by a ruling, with no edit to the evidence. The easiest way to write rulings
+is to fill in a copy of `held.csv`. The next `held.csv` lists only what's still held, so keep passing
+the earlier rulings too.
 
 | Exit code | Meaning |
 |-|-|
@@ -47,6 +89,8 @@ is ignored.
 
 **The contest** ([example](example/contest.json)) has a `title`, the `candidates`, those `withdrawn`,
 the `layouts` and the `rules`. A layout is one printing: its number of `ranks`, and its `rows` in order.
+A contest is refused if a layout prints a candidate twice, if a name isn't one line, or if an `order`
+doesn't list its three rules once each.
 
 | Rule | Applies when |
 |-|-|
@@ -77,7 +121,7 @@ Each names a `ballot` and an `action`. They're applied before the rules.
 |-|-|-|
 | `mark`, `erase` | `row`, `rank` | Says that the voter did, or didn't, mark that box. Both count from 1, as printed. |
 | `layout` | `layout` | Says which layout the ballot really has. |
-| `invalid`, `hold` | | Rules on the whole ballot. |
+| `invalid`, `hold` | | Voids or holds the whole ballot. |
 
 **Rulings** ([example](example/rulings.csv)) are optional, and each file needs its own `--rulings`. A
 ruling names a `ballot` and an `action`, and says who it's `by`. A row with no action is passed over. The
@@ -120,9 +164,9 @@ open the columns as text, or it may save the identifier `007` as `7`.
   its own file has at least as many `invalid` rows for them as there are copies. To keep one, rule
   `count` alone.
 
-**The manifest** ([example](example/manifest.csv)) is optional, and says how many ballots each `batch`
-`received`. One file has to list every batch. Without it, the ballots received are the rows of the
-ballot files.
+**The manifest** ([example](example/manifest.csv)) is optional, and is given with `--manifest`. It says
+how many ballots each `batch` `received`, and one file has to list every batch. Without it, the ballots
+received are the rows of the ballot files.
 
 ## Output
 | File | Contents |
@@ -159,98 +203,35 @@ off count as discarded in the reports, for the reason `max_choices`.
 - `reconciliation.csv` is accepted as a manifest, and `decisions.csv` as rulings, but neither should be
   used so. The first doubles the number received, and the second turns corrections into rulings.
 
-## What's proved, and what's tested
-### Proved
-These hold for any contest, and for the ballots, corrections and rulings as the program has read them.
-Reading the files, and finding the ballot that each correction or ruling names, are only tested. So
-the figures would still add up if a row were lost or made up there. The proofs end at the text of the
-rankings and the figures for the reports. They don't rule out a panic or running out of memory.
+## What's proved, and what's only tested
+The proofs start from the ballots, corrections and rulings as the program has read them, so the figures
+would still add up if it had misread a file. They don't rule out a crash or running out of memory.
 
-**Copies and rulings**
-- At most one copy of an identifier is exported.
-- A copy stands, is superseded, or is held or voided as a copy, just as "Copies" says above. The
-  refusal of too few `invalid` rows is only tested.
-- A correction is overruled just as the table of rulings says.
-- No change to the rulings on other identifiers changes what becomes of a ballot.
-- Results are saved only if each applied `mark` or `erase` ruling with a `candidate` names whoever its
-  row prints, if anyone, and could mean no other candidate. This is checked on every run, and the check
-  refuses nothing else. Reading that cell, and looking up the name that a row prints, are only tested.
-- Whatever the rulings, each entered ballot is received exactly once.
+**These are proved** for every contest:
+- Exported, blank, invalid and held ballots add up to those received, in each batch and in total. Each
+  mark is exported, discarded or held exactly once.
+- No ranking has a candidate twice, or one who withdrew. Each preference comes from a mark in that
+  candidate's row, after corrections and rulings, and they keep the order of their ranks.
+- A ballot that reaches the contest's rules gets just what the [rulebook](src/rulebook.stet) says. It's
+  held if it needs a rule or an `order` that wasn't given.
+- At most one copy of an identifier is exported, and a ruling affects no other identifier's ballots.
+- `--max-choices` only shortens rankings, and never changes whether a ballot is exported.
+- The text of both rankings files gives each exported ranking and the number of ballots that share it.
+  No ballot's identifier goes into it.
 
-**Each ballot, before any `--max-choices`**
+**This is checked on every run:** an applied `mark` or `erase` ruling with a `candidate` names whoever
+its row prints, if anyone. It's proved that the results can't be saved without passing that check, but
+looking up the printed name is only tested.
 
-Here a ruling counts as a correction, and the returning officer as a reviewer. Corrections that were
-overruled are left out.
-- A ballot that isn't superseded or held as a copy is held if a reviewer holds it, or if its
-  corrections conflict or don't fit. Unless a reviewer voids it, it's also held if it's left with an
-  unknown layout, a wrong shape or an unclear box. Otherwise the contest's rules decide.
-- The rules keep, discard, void and hold just what the [rulebook](src/rulebook.stet) says. That's the
-  tables of rules and actions above, written out for the prover. That the two agree is only tested.
-- A ballot that reaches the rules is held if it needs one that's left out, even for a skipped rank, or
-  if its outcome or ranking depends on an `order` that wasn't given.
-- A ballot that reaches the rules with no tie, skipped rank, repeated name or withdrawn candidate is
-  exported whole, or is blank. No preference passes a gap or wins a tie unless a rule says so.
-- Unless its ballot is superseded, only a reviewer or a supplied rule discards a mark. The ballot
-  really has that rule's fault: at the mark for `skip`, at its rank or an earlier one for `stop`, and
-  anywhere for `invalid`.
-- No ranking has a candidate twice, or one who withdrew.
-- Each preference comes from a mark in the row where the layout prints that candidate. The mark was
-  entered as `x` or `X`, or given by a reviewer, and no reviewer erased it or left it out of a new grid.
-- Preferences keep the order of their ranks.
-- Each mark that was entered, or added by a correction that was applied, is exported, discarded or
-  held exactly once. No other mark is, and a mark is held only with its ballot.
+**These are only tested:**
+- The options and files are read correctly, bad ones are refused, and each correction and ruling finds
+  its ballot.
+- The rulebook means what this page's tables of rules and actions say.
+- The order of the files and their rows changes no ranking or figure.
+- The summary and the reports are written correctly, and only those in `private/` name ballots.
+- The results are saved whole or not at all, and never replace earlier ones.
+- A contest of 500,000 ballots works. It takes about 2 seconds and 450 MB.
 
-**With `--max-choices N`**
-- Each ballot's ranking is the first N preferences of the one that it has without the option, or all
-  of them if it has no more. No exported ranking is left empty.
-- The option never changes whether a ballot is exported, blank, invalid or held.
-- Just the marks that are cut off are discarded as `max_choices`, and no longer count as exported. So
-  each mark is still exported, discarded or held exactly once.
-- A ballot that's shortened gains the reason `max_choices`. Nothing about any other ballot changes.
-
-**The figures**
-- In each batch and in the total, exported, blank, invalid and held ballots add up to those received,
-  and marks entered and added add up to those exported, discarded and held.
-- Each of a batch's figures counts that batch's own ballots, and the total is the sum of the batches.
-- A manifest changes nothing but to add the ballots that nobody entered, as received and held. Once
-  it's read, it's refused just if it leaves out an entered batch or has too few ballots for one.
-- The table of rules counts a ballot under each of the contest's five rules that it met, or under
-  just the one that voided or held it. One that's held for their order, or never reached them, is
-  under none of the five.
-- Once the input is accepted, a run exits with 0 only if saving reported no failure and the figures
-  count no ballot as held.
-
-**The rankings**
-- Each exported ranking has one group, whose count is the number of ballots with that ranking. The
-  counts add up to the reconciliation's exported ballots.
-- Read back, `rankings.csv` and `rankings.blt` give each group's count and its candidates in order,
-  and no other group. The BLT file also gives the withdrawals, and the names in their numbers' order.
-- Both files depend only on the contest, any `--max-choices` and the exported rankings, and not on the
-  order of those rankings.
-- An identifier affects a ballot's ranking only by finding its corrections, rulings and copies.
-
-### Checked at run time
-- No layout prints a candidate twice, each name is one line, and an `order` lists its three rules
-  once each. A contest that breaks one of these is refused, and the proofs rely on that.
-
-### Only tested
-- Parsing the options and the files, gathering the ballots from all of them, matching corrections and
-  rulings to ballots, and that the command applies the manifest, checks the preferred batches and
-  hands the figures to the reports.
-- That the order of the ballots, corrections and rulings changes no figure, nor which rankings are
-  exported. Generated contests are run both ways round, and compared with a separate plain model.
-- That `invalid` never voids more copies than its file has rows for.
-- That each line of an accepted file is read as its own row, wherever its quotes are.
-- That neither a second header nor a file of rulings is taken for ballots.
-- That the rulebook means what this page says. The rules are compared with a separate plain model on
-  every grid of three rows and four ranks, under generated rules and in each order.
-- The reasons in the reports other than the contest's five rules and those of discarded marks.
-- The boxes in `held.csv`, that it reads back as rulings, and the statuses in `decisions.csv`.
-- The text of the summary and the six reports, and that only `private/` names ballots.
-- The CSV header, its number of choice columns and the padding of its rows, the BLT title, and a BLT
-  name that had a `"`.
-- That each text reaches its file, and that the results are whole or absent after a crash, a failing
-  disk or two runs at once, and never replace earlier ones.
-- The other exit codes, including 2 for input that's refused.
-- A contest of 500,000 ballots, which takes about 2 seconds and 450 MB with or without
-  `--max-choices`, and one with 75,000 rulings.
+`stet prove --list-claims` lists all that's proved, exactly. To check a change, run
+`stet prove --thorough` and then `stet test --thorough --scripts`. [NOTES.md](NOTES.md) has the rules
+that must always hold, and the finer ones that this page leaves out.
